@@ -1,0 +1,19 @@
+# Notes
+
+## Open questions
+- **Does one bad chain hold up a page that has a good one too?** We assume not. If a company's first
+  signer loops or leads to nobody, its next recorded signer is tried. The page is held up when no
+  choice of signers works.
+- **Can one company give both of another's two signatures?** We assume not, even if two of its
+  officers sign. It takes two different recorded signers, and nobody may sign for both of them.
+- **What if a document states no value?** We assume the worst. A signer with a money limit can't sign
+  it, and a rule that asks for two signatures above some amount applies to it.
+
+## Rules that must always hold
+1. Every party gets exactly one signature block per document, and it names all of that party's roles.
+2. Nobody is chosen beyond their recorded authority, at any link of a chain, or while they're away.
+3. Where two signatures are needed, two different people give them.
+4. A chain that loops or ends without a person holds up its page, and nobody is sent that page.
+5. A page isn't held up if the records allow some way to sign it.
+6. Each signer gets one packet, with all the pages that they sign and no others, and the checklist
+   accounts for every one of those pages.
