@@ -17,3 +17,7 @@
 5. A page isn't held up if the records allow some way to sign it.
 6. Each signer gets one packet, with all the pages that they sign and no others, and the checklist
    accounts for every one of those pages.
+
+## Other rules
+- Names count as the same if they differ only in case, spaces, commas and periods.
+- A name, title, role or description is one line of text, with no control characters.

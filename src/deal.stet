@@ -1,0 +1,68 @@
+// A deal as the legal team records it. These types are also the format of the deal file.
+import json { Json }
+import time
+
+// Ids become file names, so they can't differ by case alone.
+pub type Id = Text where is_id(it), "must be made of lower-case letters, digits, - and _"
+
+// Text that's printed on a page, where a line break could pass for another line of the block.
+pub type Phrase = Text where is_phrase(it), "must be one line of text, and not blank"
+
+pub type Amount = Decimal(2) where it >= 0, "can't be negative"
+
+// Lists kinds of documents and ids of single documents, or has the word in `everything`.
+pub type Scope = List<Id> where not it.is_empty(), "can't be empty"
+pub type Roles = List<Phrase> where not it.is_empty(), "can't be empty"
+pub type Parties = List<Party> where not it.is_empty(), "can't be empty"
+
+pub const everything = "everything"
+
+pub data Deal {
+  name: Phrase,
+  signing_date: time.Date,
+  kinds: List<Id>,  // These are declared, so that a misspelled kind can't switch a rule off.
+  people: Map<Id, Person>,
+  companies: Map<Id, Company> = Map(),
+  documents: Map<Id, Document>,
+}
+
+pub data Person { name: Phrase, description: Phrase? = none, away: List<Period> = [] }
+
+// Both ends are included, and a missing end leaves that side open.
+pub data Period { from: time.Date? = none, until: time.Date? = none }
+
+pub data Company {
+  name: Phrase,
+  description: Phrase? = none,
+  signers: List<Authority>,  // The preferred signer comes first.
+  two_signatures: List<TwoSignatureRule> = [],
+}
+
+// A record that a person or another company may sign for a company.
+pub data Authority {
+  signer: Id,
+  title: Phrase,
+  may_sign: Scope,
+  up_to: Amount? = none,
+  term: Period = Period {},
+  jointly: Bool = false,  // This signer never signs alone.
+}
+
+pub data TwoSignatureRule { scope: Scope, above: Amount? = none }
+
+pub data Document { title: Phrase, kind: Id, value: Amount? = none, parties: Parties }
+
+// A document may list the same party several times, with different roles.
+pub data Party { party: Id, roles: Roles }
+
+pub Deal is Json
+pub TwoSignatureRule is Json { scope as "for" }
+
+fn is_id(text: Str) -> Bool {
+  not text.is_empty() and text.bytes.all(byte => byte is 'a'..='z' | '0'..='9' | '-' | '_')
+}
+
+fn is_phrase(text: Str) -> Bool {
+  text.chars.any(char => not char.is_space())
+    and not text.chars.any(char => char.is_unsafe_to_print())
+}

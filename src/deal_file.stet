@@ -1,0 +1,142 @@
+// Reads a deal file, and refuses one whose records don't fit together.
+import json
+import scan
+import unicode
+import ./deal { Company, Deal, Id, Period, Scope, everything }
+
+// Each mistake is a line for the user, which begins with its place in the file.
+pub data Mistakes { lines: List<Text> }
+
+// In the deal that this returns, every id refers to something.
+pub fn parse(text: Str) -> Deal {
+  // A misspelled field is refused, since skipping it could drop a limit on someone's authority.
+  parsed = json.decode_strict<Deal>(text) catch e {
+    fail Mistakes { lines: [describe_json_error(text, e)] }
+  }
+
+  lines = id_mistakes(parsed) + namesake_mistakes(parsed) + record_mistakes(parsed)
+  if not lines.is_empty() { fail Mistakes { lines } }
+  parsed
+}
+
+fn describe_json_error(text: Str, e: json.Error) -> Text {
+  line = if e.offset is some(at) { "line {scan.position(text, at).line}: " } else { "" }
+  path = if e.path.is_empty() { "" } else { "{e.path}: " }
+
+  // Some reasons begin with the line already.
+  reason = "{e.reason}"
+  "{line}{path}{reason.trim_prefix(line)}"
+}
+
+// Finds the ids that could mean two things.
+fn id_mistakes(deal: Deal) -> List<Text> {
+  var mistakes = List<Text>()
+  for id, _ in deal.companies {
+    if deal.people.has(id) { mistakes.push("companies.{id}: a person has this id too") }
+  }
+
+  for kind in deal.kinds {
+    if deal.documents.has(kind) { mistakes.push("documents.{kind}: a kind has this id too") }
+  }
+
+  if deal.kinds.has(everything) or deal.documents.has(everything) {
+    mistakes.push("\"{everything}\" can't be the id of a kind or a document")
+  }
+
+  mistakes
+}
+
+data Namesake { place: Text, description: Text? }
+
+// Someone who was entered twice could give both of two signatures, or get two blocks on a document.
+// So those who really share a name have to be told apart by their descriptions.
+fn namesake_mistakes(deal: Deal) -> List<Text> {
+  var by_name = Map<Text, List<Namesake>>()
+  for id, person in deal.people {
+    description = person.description.map(text => phrase_key(text))
+    by_name.get_or_insert(phrase_key(person.name), [])
+      .push(Namesake { place: "people.{id}", description })
+  }
+
+  for id, company in deal.companies {
+    description = company.description.map(text => phrase_key(text))
+    by_name.get_or_insert(phrase_key(company.name), [])
+      .push(Namesake { place: "companies.{id}", description })
+  }
+
+  var mistakes = List<Text>()
+  for _, namesakes in by_name {
+    descriptions = Set.of(namesakes.filter_map(namesake => namesake.description))
+    if namesakes.size > 1 and descriptions.size < namesakes.size {
+      places = namesakes.map(namesake => namesake.place).join(", ")
+      mistakes.push(
+        "{places}: these have the same name, so merge them or give each its own description"
+      )
+    }
+  }
+
+  mistakes
+}
+
+// Ignores case, spaces, commas and periods, so that "Acme, L.L.C." matches "ACME LLC".
+fn phrase_key(phrase: Str) -> Text {
+  parts = unicode.split_where(phrase, char => char.is_space() or char is ',' | '.')
+  unicode.name_key(parts.join(""))
+}
+
+fn record_mistakes(deal: Deal) -> List<Text> {
+  var mistakes = List<Text>()
+  for id, person in deal.people {
+    for at, period in person.away {
+      check_period(period, "people.{id}.away[{at}]", edit mistakes)
+    }
+  }
+
+  for id, company in deal.companies {
+    check_company(deal, company, "companies.{id}", edit mistakes)
+  }
+
+  for id, document in deal.documents {
+    if not deal.kinds.has(document.kind) {
+      mistakes.push("documents.{id}.kind: \"{document.kind}\" isn't listed in kinds")
+    }
+
+    for at, entry in document.parties {
+      check_known(deal, entry.party, "documents.{id}.parties[{at}].party", edit mistakes)
+    }
+  }
+
+  mistakes
+}
+
+fn check_company(deal: Deal, company: Company, place: Str, edit mistakes: List<Text>) {
+  for at, authority in company.signers {
+    check_known(deal, authority.signer, "{place}.signers[{at}].signer", edit mistakes)
+    check_scope(deal, authority.may_sign, "{place}.signers[{at}].may_sign", edit mistakes)
+    check_period(authority.term, "{place}.signers[{at}].term", edit mistakes)
+  }
+
+  for at, rule in company.two_signatures {
+    check_scope(deal, rule.scope, "{place}.two_signatures[{at}].for", edit mistakes)
+  }
+}
+
+fn check_known(deal: Deal, id: Id, place: Str, edit mistakes: List<Text>) {
+  if not deal.people.has(id) and not deal.companies.has(id) {
+    mistakes.push("{place}: no person or company has the id \"{id}\"")
+  }
+}
+
+fn check_scope(deal: Deal, scope: Scope, place: Str, edit mistakes: List<Text>) {
+  for word in scope {
+    if word != everything and not deal.kinds.has(word) and not deal.documents.has(word) {
+      mistakes.push("{place}: \"{word}\" isn't a kind, a document or \"{everything}\"")
+    }
+  }
+}
+
+fn check_period(period: Period, place: Str, edit mistakes: List<Text>) {
+  if period.from is some(first) and period.until is some(last) and last < first {
+    mistakes.push("{place}: ends before it begins")
+  }
+}
