@@ -1,7 +1,7 @@
 // Short ways to write records in tests.
 import time
 import ./authority { Occasion }
-import ./deal { Amount, Authority, Document, Id, Party }
+import ./deal { Amount, Authority, Company, Deal, Document, Id, Party, Period, Person }
 
 pub fn march(day: Int) -> time.Date { time.Date.of(2027, 3, day) else panic("no such day") }
 
@@ -20,4 +20,31 @@ pub fn note(value: Amount? = 1000) -> Occasion {
 // A record with no limits.
 pub fn director(signer: Id) -> Authority {
   Authority { signer, title: "Director", may_sign: ["everything"] }
+}
+
+// A company that any one of these may sign for.
+pub fn run_by(signers: [Id]) -> Company { company_with(signers.map(signer => director(signer))) }
+
+pub fn company_with(take signers: List<Authority>) -> Company {
+  Company { name: "Company", signers }
+}
+
+// A deal for the note. Ann, Bob and Cy are at hand, and Zoe is away. A company is named for its id.
+pub fn deal_with(companies: [(Id, Company)]) -> Deal {
+  Deal {
+    name: "Project Elm",
+    signing_date: march(15),
+    kinds: ["loan", "lease"],
+    people: Map.of_pairs([
+      ("ann", Person { name: "Ann" }),
+      ("bob", Person { name: "Bob" }),
+      ("cy", Person { name: "Cy" }),
+      ("zoe", Person { name: "Zoe", away: [Period {}] }),
+    ]),
+    companies: Map.of(
+      companies,
+      ((id, company)) => (id, Company { ..company, name: "{id.upper_ascii()} LLC" }),
+    ),
+    documents: Map.of_pairs([("note", note().document)]),
+  }
 }
