@@ -1,17 +1,43 @@
-// A chain says how a party signs, all the way down to people.
+// A chain says how a party signs, all the way down to people. It forks where two have to sign.
 import ./authority { Occasion, is_authorized, is_enough_alone, is_present }
 import ./deal { Authority, Company, Deal, Id }
 
-pub type Chain = person(Id) | alone(company: Id, Link)
+pub type Chain =
+  | person(Id)
+  | alone(company: Id, Link)
+  | jointly(company: Id, first: Link, second: Link)
 
 // One of a company's records, and the way that its signer signs in turn.
 pub data Link { authority: Authority, chain: Chain }
+
+// Lists the person on each signature line.
+pub spec fn hands(chain: Chain) -> [Id] {
+  claim result.size >= 1
+
+  match chain {
+    :person(person) => [person]
+    :alone(_, link) => hands(link.chain)
+    :jointly(_, first, second) => hands(first.chain) + hands(second.chain)
+  }
+}
+
+pub fn Chain.people(self) -> List<Id> {
+  claim result == hands(self)
+
+  match self {
+    :person(person) => [person]
+    :alone(_, link) => link.chain.people()
+    :jointly(_, first, second) => first.chain.people() + second.chain.people()
+  }
+}
 
 // Says whether this person or company appears anywhere in the chain.
 pub spec fn involves(chain: Chain, id: Id) -> Bool {
   match chain {
     :person(person) => id == person
     :alone(company, link) => id == company or involves(link.chain, id)
+    :jointly(company, first, second) =>
+      id == company or involves(first.chain, id) or involves(second.chain, id)
   }
 }
 
@@ -25,6 +51,14 @@ pub spec fn is_sound(chain: Chain, id: Id, deal: Deal, occasion: Occasion) -> Bo
       and is_empowered(link, id, company, occasion)
       and is_sound(link.chain, link.authority.signer, deal, occasion)
       and is_enough_alone(company, link.authority, occasion)
+    :jointly(signer, first, second) => signer == id
+      and deal.companies.get(id) is some(company)
+      and is_empowered(first, id, company, occasion)
+      and is_sound(first.chain, first.authority.signer, deal, occasion)
+      and is_empowered(second, id, company, occasion)
+      and is_sound(second.chain, second.authority.signer, deal, occasion)
+      and first.authority.signer != second.authority.signer
+      and share_nobody(first.chain, second.chain)
   }
 }
 
@@ -33,4 +67,31 @@ pub spec fn is_empowered(link: Link, id: Id, company: Company, occasion: Occasio
   company.signers.has(link.authority)
     and is_authorized(link.authority, occasion)
     and not involves(link.chain, id)
+}
+
+pub spec fn share_nobody(first: Chain, second: Chain) -> Bool {
+  every person in hands(first) { not hands(second).has(person) }
+}
+
+// However the companies are nested, every line of a block goes to a real person who is there to
+// sign it, and nobody gets two of its lines.
+pub proof fn each_line_has_its_own_person(chain: Chain, id: Id, deal: Deal, occasion: Occasion) {
+  require is_sound(chain, id, deal, occasion)
+  claim every hand in hands(chain) {
+    deal.people.get(hand) is some(person) and is_present(person, occasion.date)
+  }
+
+  claim every i in 0..hands(chain).size {
+    every j in 0..i { hands(chain)[i] != hands(chain)[j] }
+  }
+
+  match chain {
+    :person(_) => {}
+    :alone(_, link) =>
+      each_line_has_its_own_person(link.chain, link.authority.signer, deal, occasion)
+    :jointly(_, first, second) => {
+      each_line_has_its_own_person(first.chain, first.authority.signer, deal, occasion)
+      each_line_has_its_own_person(second.chain, second.authority.signer, deal, occasion)
+    }
+  }
 }

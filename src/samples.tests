@@ -1,7 +1,9 @@
 // Short ways to write records in tests.
 import time
 import ./authority { Occasion }
-import ./deal { Amount, Authority, Company, Deal, Document, Id, Party, Period, Person }
+import ./deal {
+  Amount, Authority, Company, Deal, Document, Id, Party, Period, Person, TwoSignatureRule,
+}
 
 pub fn march(day: Int) -> time.Date { time.Date.of(2027, 3, day) else panic("no such day") }
 
@@ -24,6 +26,11 @@ pub fn director(signer: Id) -> Authority {
 
 // A company that any one of these may sign for.
 pub fn run_by(signers: [Id]) -> Company { company_with(signers.map(signer => director(signer))) }
+
+// A company that any two of these may sign for.
+pub fn two_of(signers: [Id]) -> Company {
+  Company { ..run_by(signers), two_signatures: [TwoSignatureRule { scope: ["everything"] }] }
+}
 
 pub fn company_with(take signers: List<Authority>) -> Company {
   Company { name: "Company", signers }

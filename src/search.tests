@@ -1,10 +1,11 @@
 import ./deal { Authority }
-import ./samples { company_with, deal_with, director, note, run_by }
+import ./samples { company_with, deal_with, director, note, run_by, two_of }
 
 fn sketch(chain: Chain) -> Text {
   match chain {
     :person(id) => id
     :alone(id, link) => "{id} > {sketch(link.chain)}"
+    :jointly(id, first, second) => "{id} > ({sketch(first.chain)} + {sketch(second.chain)})"
   }
 }
 
@@ -48,4 +49,53 @@ test "a company that led back to one party can still sign as the next" {
 test "forty companies that all sign for each other don't stall the search" {
   ids = List<Id>.filled_by(40, n => "c{n}")
   expect signing("c0", ids.map(id => (id, run_by(ids)))) == "held"
+  expect signing("c0", ids.map(id => (id, two_of(ids + ["ann"])))) == "held"
+}
+
+test "two signatures come from the first two signers who can give them" {
+  expect signing("a", [("a", two_of(["ann", "zoe", "bob", "cy"]))]) == "a > (ann + bob)"
+  expect signing("a", [("a", two_of(["ann", "zoe"]))]) == "held"
+}
+
+test "one person can't give both, with two titles or through another company" {
+  secretary = Authority { ..director("ann"), title: "Secretary" }
+  expect signing("a", [("a", Company { ..two_of([]), signers: [director("ann"), secretary] })])
+    == "held"
+  expect signing("a", [("a", two_of(["ann", "b"])), ("b", run_by(["ann"]))]) == "held"
+}
+
+test "one company can't give both" {
+  expect signing("a", [("a", two_of(["b", "b"])), ("b", two_of(["ann", "bob"]))]) == "held"
+  expect signing("a", [("a", two_of(["b", "b"])), ("b", run_by(["ann", "bob"]))]) == "held"
+}
+
+test "whichever side has another signer gives way" {
+  b = run_by(["ann", "bob"])
+  expect signing("a", [("a", two_of(["ann", "b"])), ("b", b)]) == "a > (ann + b > bob)"
+  expect signing("a", [("a", two_of(["b", "ann"])), ("b", b)]) == "a > (b > bob + ann)"
+}
+
+test "nested requirements each get their own people" {
+  a = two_of(["b", "ann"])
+  expect signing("a", [("a", a), ("b", two_of(["ann", "bob", "cy"]))])
+    == "a > (b > (bob + cy) + ann)"
+  expect signing("a", [("a", a), ("b", two_of(["ann", "bob"]))]) == "held"
+}
+
+test "one manager can act for both signers, by two of its officers" {
+  companies: [(Id, Company)] = [
+    ("a", two_of(["b", "c"])),
+    ("b", run_by(["m"])),
+    ("c", run_by(["m"])),
+    ("m", run_by(["ann", "bob"])),
+  ]
+  expect signing("a", companies) == "a > (b > m > ann + c > m > bob)"
+}
+
+test "a joint signer waits for another, and a sole signer doesn't" {
+  ann = Authority { ..director("ann"), jointly: true }
+  bob = Authority { ..director("bob"), jointly: true }
+  expect signing("a", [("a", company_with([ann]))]) == "held"
+  expect signing("a", [("a", company_with([ann, bob, director("cy")]))]) == "a > (ann + bob)"
+  expect signing("a", [("a", company_with([ann, director("cy"), bob]))]) == "a > cy"
 }
