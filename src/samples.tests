@@ -1,4 +1,5 @@
 // Short ways to write records in tests.
+import random
 import time
 import ./authority { Occasion }
 import ./deal {
@@ -54,4 +55,32 @@ pub fn deal_with(companies: [(Id, Company)]) -> Deal {
     ),
     documents: Map.of_pairs([("note", note().document)]),
   }
+}
+
+pub const company_ids: List<Id> = ["a", "b", "c", "d", "e"]
+
+// Five companies that sign for each other at random, and compete for a few people. Some records
+// don't cover the note.
+pub fn tangled_deal(seed: u64) -> Deal {
+  var rng = random.new(seed), companies = List<(Id, Company)>()
+  everyone = company_ids + ["ann", "ann", "bob", "bob", "cy", "zoe"]
+  for id in company_ids {
+    var company = if rng.below(2) == 0 { two_of([]) } else { run_by([]) }
+    for _ in 0..rng.below(5) {
+      var authority = director(everyone[rng.below(everyone.size)])
+      match rng.below(12) {
+        0 => authority.may_sign = ["lease"]
+        1 => authority.up_to = 999
+        2 => authority.term.until = march(14)
+        3 | 4 => authority.jointly = true
+        else => {}
+      }
+
+      company.signers.push(authority)
+    }
+
+    companies.push((id, company))
+  }
+
+  deal_with(companies)
 }
