@@ -58,6 +58,11 @@ pub data Party { party: Id, roles: Roles }
 pub Deal is Json
 pub TwoSignatureRule is Json { scope as "for" }
 
+// The name of a person or a company.
+pub fn Deal.name_of(self, id: Id) -> Str {
+  if @people.get(id) is some(person) { person.name } else { @companies[id].name }
+}
+
 fn is_id(text: Str) -> Bool {
   not text.is_empty() and text.bytes.all(byte => byte is 'a'..='z' | '0'..='9' | '-' | '_')
 }
