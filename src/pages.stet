@@ -1,0 +1,108 @@
+// Makes the signature pages. Each has one block, which is for one party to one document.
+import ./authority { Occasion }
+import ./chain { Chain, is_sound }
+import ./deal { Deal, Id, Party, Phrase }
+import ./holds
+import ./search { DeadEnds, find_chain }
+
+pub data Page { document: Id, party: Id, roles: List<Phrase>, status: Status }
+pub type Status = ready(Chain) | held(reasons: List<Text>)
+
+spec fn has_role(parties: [Party], party: Id, role: Phrase) -> Bool {
+  any entry in parties { entry.party == party and entry.roles.has(role) }
+}
+
+// The page is for one of the document's parties, names just its roles, and is soundly signed or
+// held.
+pub spec fn is_right(page: Page, deal: Deal) -> Bool {
+  deal.documents.get(page.document) is some(document)
+    and document.parties.any(entry => entry.party == page.party)
+    and (every role: Phrase {
+      page.roles.has(role) == has_role(document.parties, page.party, role)
+    })
+    and if page.status is :ready(chain) {
+      is_sound(chain, page.party, deal, Occasion {
+        document_id: page.document,
+        document,
+        date: deal.signing_date,
+      })
+    } else {
+      true
+    }
+}
+
+pub spec fn page_count(pages: [Page], document: Id, party: Id) -> Int {
+  pages.count(page => page.document == document and page.party == party)
+}
+
+// Returns the pages in the order of the documents, and then of their parties.
+pub fn all_pages(deal: Deal) -> List<Page> {
+  claim every page in result { is_right(page, deal) }
+  claim every id, document in deal.documents {
+    every entry in document.parties { page_count(result, id, entry.party) == 1 }
+  }
+
+  var pages = List<Page>()
+  for id, _ in deal.documents {
+    invariant every page in pages { is_right(page, deal) and not _rest.has(page.document) }
+    invariant every done, document in deal.documents {
+      _rest.has(done)
+        or every entry in document.parties { page_count(pages, done, entry.party) == 1 }
+    }
+
+    pages.append(document_pages(deal, id))
+  }
+
+  pages
+}
+
+fn document_pages(deal: Deal, id: Id) -> List<Page> {
+  require deal.documents.has(id)
+  claim every page in result { page.document == id and is_right(page, deal) }
+  claim every entry in deal.documents[id].parties { page_count(result, id, entry.party) == 1 }
+
+  document = deal.documents[id]
+  occasion = Occasion { document_id: id, document, date: deal.signing_date }
+  var pages = List<Page>(), dead_ends = DeadEnds.new()
+  for party, roles in roles_by_party(document.parties) {
+    status: Status = match find_chain(deal, occasion, party, edit dead_ends) {
+      some(chain) => :ready(chain)
+      none => :held(holds.explain(deal, occasion, party, edit dead_ends))
+    }
+
+    pages.push(Page { document: id, party, roles, status })
+  }
+
+  pages
+}
+
+fn roles_by_party(parties: [Party]) -> Map<Id, List<Phrase>> {
+  claim every party: Id {
+    result.has(party) == parties.any(entry => entry.party == party)
+  }
+
+  claim every party, roles in result {
+    every role: Phrase { roles.has(role) == has_role(parties, party, role) }
+  }
+
+  var by_party = Map<Id, List<Phrase>>()
+  for at, entry in parties {
+    invariant every party: Id {
+      by_party.has(party) == parties[..at].any(done => done.party == party)
+    }
+
+    invariant every party, roles in by_party {
+      every role: Phrase { roles.has(role) == has_role(parties[..at], party, role) }
+    }
+
+    add_roles(edit by_party.get_or_insert(entry.party, []), entry.roles)
+  }
+
+  by_party
+}
+
+fn add_roles(edit roles: List<Phrase>, more: [Phrase]) {
+  claim every role: Phrase { roles.has(role) == ((old roles).has(role) or more.has(role)) }
+
+  for role in more { roles.push_unique(role) }
+}

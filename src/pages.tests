@@ -1,0 +1,25 @@
+import ./deal { Authority, Document }
+import ./samples { company_with, deal_with, director, note, run_by }
+
+test "a party that's listed twice gets one block, with each of its roles once" {
+  var deal = deal_with([("a", run_by(["ann"]))])
+  deal.documents["note"].parties = [
+    Party { party: "a", roles: ["Borrower", "Pledgor"] },
+    Party { party: "ann", roles: ["Guarantor"] },
+    Party { party: "a", roles: ["Agent", "Borrower"] },
+  ]
+
+  [company, person] = all_pages(deal) else panic("expected two pages")
+  expect company.party == "a" and company.roles == ["Borrower", "Pledgor", "Agent"]
+  expect person.party == "ann" and person.roles == ["Guarantor"]
+}
+
+test "a hold affects only its own page" {
+  var deal =
+    deal_with([("a", company_with([Authority { ..director("ann"), may_sign: ["lease"] }]))])
+  deal.documents["note"].parties.push(Party { party: "bob", roles: ["Holder"] })
+  deal.documents["office"] = Document { ..note().document, kind: "lease" }
+
+  expect all_pages(deal).map(page => "{page.document}/{page.party} {page.status is :ready(_)}")
+    == ["note/a false", "note/bob true", "office/a true"]
+}
