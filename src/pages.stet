@@ -8,6 +8,8 @@ import ./search { DeadEnds, find_chain }
 pub data Page { document: Id, party: Id, roles: List<Phrase>, status: Status }
 pub type Status = ready(Chain) | held(reasons: List<Text>)
 
+pub fn Page.is_held(self) -> Bool { @status is :held(_) }
+
 spec fn has_role(parties: [Party], party: Id, role: Phrase) -> Bool {
   any entry in parties { entry.party == party and entry.roles.has(role) }
 }

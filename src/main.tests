@@ -1,0 +1,68 @@
+// These tests run the real main on a simulated machine.
+import server/scenarios { CommandResult, run_command }
+
+const harbor: [u8] = embed "../examples/harbor.json"
+
+// In held.json, Farah's term has ended, which leaves the bank one signer short.
+fn with_tool(scene: fn()) {
+  held = harbor.replace("2027-12-31", "2026-12-31")
+  misspelled = harbor.replace(`"party": "works"`, `"party": "work"`)
+  files: [(Str, [u8])] = [("harbor.json", harbor), ("held.json", held), ("bad.json", misspelled)]
+  scenarios.run(main, autostart: false, files: files, scene)
+}
+
+test "check lists who signs each page" with scenarios {
+  with_tool(() => {
+    expect run_command("check harbor.json") == CommandResult {
+      stdout: """
+        Project Harbor, to be signed on 2027-03-01
+
+        Share Purchase Agreement
+          Harbor Holdings LP, as Buyer: Ann Lee
+          Dana Ruiz, as Seller and Sellers' Representative: Dana Ruiz
+          Ruiz & Daughters Boatworks LLC, as the Company: Dana Ruiz
+
+        Credit Agreement
+          Harbor Holdings LP, as Borrower and Pledgor: Ann Lee
+          Ruiz & Daughters Boatworks LLC, as Guarantor: Dana Ruiz
+          Northgate Bank plc, as Lender, Administrative Agent and Collateral Agent: Émile Roux and Farah Khan
+
+        Consulting Agreement
+          Harbor Holdings LP, as Client: Chidi Okafor
+          Dana Ruiz, as Consultant: Dana Ruiz
+
+        8 pages: 8 ready, 0 held up.
+
+        """,
+    }
+  })
+}
+
+test "check explains a hold, and exits with 1" with scenarios {
+  with_tool(() => {
+    checked = run_command("check held.json")
+    expect checked.exit_code == 1 and checked.stdout.ends_with("8 pages: 7 ready, 1 held up.\n")
+    expect checked.stdout.contains("""
+      Collateral Agent: HELD UP
+          - Émile Roux, Director of Northgate Bank plc, can sign, but a second signer is needed, with a different person.
+          - Farah Khan, Director of Northgate Bank plc, has no authority on the signing date.
+      """)
+  })
+}
+
+test "a deal file that can't be used exits with 2" with scenarios {
+  with_tool(() => {
+    expect run_command("check none.json")
+      == CommandResult { exit_code: 2, stderr: "packets: none.json: no such file or folder\n" }
+    expect run_command("check bad.json") == CommandResult {
+      exit_code: 2,
+      stderr: """
+        packets: bad.json: documents.spa.parties[2].party: no person or company has the id "work"
+        packets: bad.json: documents.credit.parties[1].party: no person or company has the id "work"
+
+        """,
+    }
+
+    expect run_command("check").exit_code == 2
+  })
+}
