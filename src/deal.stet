@@ -63,6 +63,10 @@ pub fn Deal.name_of(self, id: Id) -> Str {
   if @people.get(id) is some(person) { person.name } else { @companies[id].name }
 }
 
+pub fn Deal.description_of(self, id: Id) -> Phrase? {
+  if @people.get(id) is some(person) { person.description } else { @companies[id].description }
+}
+
 fn is_id(text: Str) -> Bool {
   not text.is_empty() and text.bytes.all(byte => byte is 'a'..='z' | '0'..='9' | '-' | '_')
 }

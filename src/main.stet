@@ -8,7 +8,8 @@ import ./plain_text
 
 // Builds the signature pages for a deal, and a packet for each signer.
 type Command =
-  | check(deal: cli.File)  // list who signs each page, and what's held up
+  | check(deal: cli.File)                  // list who signs each page, and what's held up
+  | show(deal: cli.File, document: Text?)  // print the signature pages, or one document's
 
 Command is cli.Cli
 
@@ -31,7 +32,6 @@ fn print(text: Str) {
   }
 }
 
-// Returns whether any page is held up.
 fn check(file: cli.File) -> Bool {
   deal = read_deal(file)
   pages = all_pages(deal)
@@ -39,9 +39,25 @@ fn check(file: cli.File) -> Bool {
   pages.any(page => page.is_held())
 }
 
+fn show(file: cli.File, document: Text?) -> Bool {
+  deal = read_deal(file)
+  var pages = all_pages(deal)
+  if document is some(id) {
+    pages.retain(page => page.document == id)
+    if pages.is_empty() {
+      fail Failure.bad_input(["{file.text()}: no document has the id \"{id}\""])
+    }
+  }
+
+  print(plain_text.signature_pages(deal, pages))
+  pages.any(page => page.is_held())
+}
+
+// Each command returns whether any of its pages is held up.
 fn run(command: Command) -> Bool {
   match command {
     :check(file) => check(file)
+    :show(file, document) => show(file, document)
   }
 }
 

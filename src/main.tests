@@ -66,3 +66,54 @@ test "a deal file that can't be used exits with 2" with scenarios {
     expect run_command("check").exit_code == 2
   })
 }
+
+test "show prints a document's pages, with the nested wording under each line" with scenarios {
+  with_tool(() => {
+    expect run_command("show harbor.json consulting") == CommandResult {
+      stdout: """
+        Harbor Holdings LP,
+        a Delaware limited partnership,
+        as Client
+
+
+        By: ____________________________________
+            Chidi Okafor,
+              as Vice President of Harbor Capital, Inc.,
+                acting as Managing Member of Harbor GP LLC, a Delaware limited liability company,
+                  acting as General Partner of Harbor Holdings LP
+
+        [Signature Page to Consulting Agreement]
+        Ref. consulting/holdings/16eabb9c
+
+        ========================================================================
+
+        Dana Ruiz,
+        an individual,
+        as Consultant
+
+
+        ____________________________________
+        Dana Ruiz
+
+        [Signature Page to Consulting Agreement]
+        Ref. consulting/dana/2067fdeb
+
+        """,
+    }
+
+    expect run_command("show harbor.json").stdout.count("[Signature Page to") == 8
+    expect run_command("show harbor.json lease") == CommandResult {
+      exit_code: 2,
+      stderr: "packets: harbor.json: no document has the id \"lease\"\n",
+    }
+  })
+}
+
+test "show prints no signature line for a page that's held up" with scenarios {
+  with_tool(() => {
+    shown = run_command("show held.json credit")
+    expect shown.exit_code == 1 and not shown.stdout.contains("Émile")
+    expect shown.stdout.ends_with("HELD UP: the page for Northgate Bank plc to Credit Agreement\n")
+    expect run_command("show held.json spa").exit_code == 0
+  })
+}

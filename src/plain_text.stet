@@ -1,7 +1,7 @@
 // What the commands print in a terminal.
 import ./deal { Deal }
 import ./pages { Page }
-import ./wording { series }
+import ./wording { Wording, series, word_page }
 
 // Lists who signs each page, or why it's held up.
 pub fn overview(deal: Deal, pages: [Page]) -> Text {
@@ -18,6 +18,27 @@ pub fn overview(deal: Deal, pages: [Page]) -> Text {
   }
 
   "{text}\n{tally(pages)}\n"
+}
+
+// Prints the pages one after another, with a notice in place of any that's held up.
+pub fn signature_pages(deal: Deal, pages: [Page]) -> Text {
+  texts = pages.map(page => {
+    if word_page(deal, page) is some(wording) { return signature_page(wording) }
+    "HELD UP: the page for {deal.name_of(page.party)} to {deal.documents[page.document].title}\n"
+  })
+
+  texts.join("\n{"=".repeat(72)}\n\n")
+}
+
+fn signature_page(wording: Wording) -> Text {
+  var text = "{wording.heading.join("\n")}\n"
+  for line in wording.lines {
+    by = if line.is_for_company() { "By: " } else { "" }
+    text.add("\n\n{by}{"_".repeat(36)}\n")
+    for depth, words in line.words { text.add("{" ".repeat(by.size + 2 * depth)}{words}\n") }
+  }
+
+  "{text}\n{wording.footer}\nRef. {wording.reference}\n"
 }
 
 fn tally(pages: [Page]) -> Text {

@@ -1,0 +1,53 @@
+import ./deal { Company }
+import ./pages { all_pages }
+import ./samples { deal_with, run_by, two_of }
+
+fn first_page(deal: Deal) -> Wording {
+  word_page(deal, all_pages(deal)[0]) else panic("the page is held up")
+}
+
+test "a series of one, two or three" {
+  expect series(["A"]) == "A"
+  expect series(["A", "B"]) == "A and B"
+  expect series(["A", "B", "C"]) == "A, B and C"
+}
+
+test "each of two lines has its own chain under it, from the person up to the party" {
+  wording = first_page(deal_with([
+    ("a", Company { ..two_of(["b", "bob"]), description: "an Ohio company" }),
+    ("b", Company { ..run_by(["c"]), description: "a Utah company" }),
+    ("c", run_by(["ann"])),
+  ]))
+
+  expect wording.heading == ["A LLC,", "an Ohio company,", "as Maker"]
+  expect wording.lines == [
+    SignatureLine {
+      person: "ann",
+      words: [
+        "Ann,",
+        "as Director of C LLC,",
+        "acting as Director of B LLC, a Utah company,",
+        "acting as Director of A LLC",
+      ],
+    },
+    SignatureLine { person: "bob", words: ["Bob,", "as Director of A LLC"] },
+  ]
+}
+
+test "a reference changes with its own page's words, and not with other records" {
+  var deal = deal_with([("a", run_by(["ann", "bob"]))])
+  before = first_page(deal).reference
+  expect before.starts_with("note/a/")
+
+  deal.people["bob"].name = "Robert"
+  expect first_page(deal).reference == before
+
+  match each(0..4) {
+    0 => deal.companies["a"].signers.reverse()
+    1 => deal.companies["a"].signers[0].title = "President"
+    2 => deal.documents["note"].parties[0].roles.push("Pledgor")
+    else => deal.documents["note"].title = "Amended Note"
+  }
+
+  expect first_page(deal).reference != before
+}
