@@ -41,7 +41,7 @@ fn signature_page(wording: Wording) -> Text {
   "{text}\n{wording.footer}\nRef. {wording.reference}\n"
 }
 
-fn tally(pages: [Page]) -> Text {
+pub fn tally(pages: [Page]) -> Text {
   held = pages.count(page => page.is_held())
   "{pages.size.with_noun("page", "pages")}: {pages.size - held} ready, {held} held up."
 }

@@ -1,0 +1,75 @@
+import ./deal { Document, Party }
+import ./packets { collate }
+import ./pages { all_pages }
+import ./samples { company_ids, deal_with, note, run_by, tangled_deal, two_of }
+
+fn files_for(deal: Deal) -> Map<Text, Text> {
+  pages = all_pages(deal)
+  Map.of(all_files(deal, pages, collate(pages)), file => (file.name, file.contents))
+}
+
+// Returns each piece of the text that lies between the two marks.
+fn between(text: Str, opening: Str, closing: Str) -> List<Text> {
+  text.split_text(opening).list()[1..].map(rest => Text(rest.cut_text(closing).0))
+}
+
+test "each signer's copy of a joint page has both lines, and marks their own" {
+  files = files_for(deal_with([("a", two_of(["ann", "b"])), ("b", run_by(["bob"]))]))
+  expect files.keys() == ["checklist.html", "packet-ann.html", "packet-bob.html"]
+
+  flag = `<div class="flag">Sign here ►</div>`
+  rule = `<div class="line company">By:<span></span></div>`
+  ann = rule + `<div>Ann,<div class="nested">as Director of A LLC</div></div></div>`
+  bob = rule
+    + `<div>Bob,<div class="nested">as Director of B LLC,`
+    + `<div class="nested">acting as Director of A LLC</div></div></div></div>`
+  expect between(files["packet-ann.html"], `<div class="signature">`, "\n") == [flag + ann, bob]
+  expect between(files["packet-bob.html"], `<div class="signature">`, "\n") == [ann, flag + bob]
+  expect files["packet-bob.html"].contains("<p><b>A LLC,</b><br>as Maker</p>")
+}
+
+test "a held page is on the checklist with its reasons, and in no packet" {
+  files = files_for(deal_with([("a", run_by(["zoe"]))]))
+  expect files.keys() == ["checklist.html"]
+  expect between(files["checklist.html"], "<b>HELD UP</b>", "</td>")
+    == ["<ul><li>Zoe, Director of A LLC, is away on the signing date.</li></ul>"]
+}
+
+test "a name can't add markup to a page" {
+  var deal = deal_with([("a", run_by(["ann"]))])
+  deal.people["ann"].name = "<i>Ann & Co"
+  for _, html in files_for(deal) {
+    expect html.contains("&lt;i&gt;Ann &amp; Co") and not html.contains("<i>")
+  }
+}
+
+test "the checklist leads every page of every packet back to its document" (seed: u64) {
+  var deal = tangled_deal(seed)
+  parties = (company_ids + ["cy", "zoe"]).map(party => Party { party, roles: ["Maker"] })
+  deal.documents["note"].parties = parties
+  deal.documents["office"] = Document { title: "Lease", kind: "lease", parties }
+  files = files_for(deal)
+
+  // Each entry is a document, a signer, a page number in that signer's packet and a reference.
+  var listed = List<List<Text>>(), sent = List<List<Text>>()
+  for section in files["checklist.html"].split_text("<h2>").list()[2..] {
+    for row in between(section, "<tr><td>", "</tr>") {
+      listed.push([Text(section.cut_text("</h2>").0)] + between(row, "<td>", "</td>")[..3])
+    }
+  }
+
+  for id, person in deal.people {
+    html = files.get("packet-{id}.html") else continue
+    for index, footer in between(html, "<footer>", "</footer>") {
+      expect footer.contains("Packet for {person.name}, page {index + 1} of ")
+      sent.push(
+        between(footer, "Page to ", "]")
+          + [person.name, "{index + 1}"]
+          + between(footer, "Ref. ", "<")
+      )
+    }
+  }
+
+  expect listed.sorted() == sent.sorted()
+  expect Set.of(listed.map(entry => entry[3])).size + files["checklist.html"].count("HELD UP") == 14
+}
