@@ -1,17 +1,27 @@
 // The command. It reads the deal file and writes the results, and leaves the rest to pure modules.
 import cli
+import file_trees
 import io
+import system
 import ./deal { Deal }
 import ./deal_file
+import ./packets { collate }
 import ./pages { all_pages }
 import ./plain_text
+import ./printable
 
 // Builds the signature pages for a deal, and a packet for each signer.
 type Command =
   | check(deal: cli.File)                  // list who signs each page, and what's held up
   | show(deal: cli.File, document: Text?)  // print the signature pages, or one document's
+  | build(deal: cli.File, Build)           // write the packets and the checklist
+
+data Build {
+  out: cli.File,  // a new or empty folder to put them in
+}
 
 Command is cli.Cli
+Build is cli.Cli { out as "-o --out FOLDER" }
 
 type Failure = bad_input(List<Text>) | write_failed(Text)
 
@@ -53,11 +63,39 @@ fn show(file: cli.File, document: Text?) -> Bool {
   pages.any(page => page.is_held())
 }
 
+fn build(file: cli.File, out: Path) -> Bool {
+  deal = read_deal(file)
+  pages = all_pages(deal)
+  packets = collate(pages)
+  save_folder(out, printable.all_files(deal, pages, packets))
+  print(plain_text.overview(deal, pages))
+  print("Wrote {packets.size.with_noun("packet", "packets")} and the checklist.\n")
+  pages.any(page => page.is_held())
+}
+
+// The folder appears whole or not at all. One that has files in it is refused, since an earlier
+// draft's packets could be sent by mistake if they stayed, and signed pages lost if they didn't.
+fn save_folder(folder: Path, files: [printable.File]) {
+  options = system.TreeOptions {
+    max_total_bytes: Size.largest(),
+    mode: 0o666,
+    allow_empty_target: true,
+  }
+
+  file_trees.save_tree_with(folder, options, tree => {
+    for file in files { tree.add_file(file.name, add => add(file.contents)) }
+  }) catch e {
+    advice = if e.code == "exists" { ", so name a new or empty one" } else { "" }
+    fail Failure.write_failed("can't write the --out folder: {e}{advice}")
+  }
+}
+
 // Each command returns whether any of its pages is held up.
 fn run(command: Command) -> Bool {
   match command {
     :check(file) => check(file)
     :show(file, document) => show(file, document)
+    :build(file, options) => build(file, options.out.path())
   }
 }
 

@@ -1,5 +1,7 @@
 // These tests run the real main on a simulated machine.
-import server/scenarios { CommandResult, run_command }
+import server/scenarios {
+  CommandResult, check_all_or_nothing, check_concurrent, read_file, run_command, write_file,
+}
 
 const harbor: [u8] = embed "../examples/harbor.json"
 
@@ -115,5 +117,59 @@ test "show prints no signature line for a page that's held up" with scenarios {
     expect shown.exit_code == 1 and not shown.stdout.contains("Émile")
     expect shown.stdout.ends_with("HELD UP: the page for Northgate Bank plc to Credit Agreement\n")
     expect run_command("show held.json spa").exit_code == 0
+  })
+}
+
+test "build writes a packet for each signer, and the checklist" with scenarios {
+  with_tool(() => {
+    overview = run_command("check harbor.json").stdout
+    expect run_command("build harbor.json --out closing")
+      == CommandResult { stdout: "{overview}Wrote 5 packets and the checklist.\n" }
+
+    for (person, page_count) in [
+      ("ann", 2),
+      ("chidi", 1),
+      ("dana", 4),
+      ("emile", 1),
+      ("farah", 1),
+    ] {
+      expect read_file("closing/packet-{person}.html")?.count("Sign here") == page_count
+    }
+
+    expect read_file("closing/packet-bo.html") is none
+    expect read_file("closing/checklist.html")?.contains("consulting/holdings/16eabb9c") == true
+  })
+}
+
+test "build sends out the other pages when one is held up" with scenarios {
+  with_tool(() => {
+    expect run_command("build held.json --out closing").exit_code == 1
+    expect read_file("closing/packet-emile.html") is none
+    expect read_file("closing/packet-ann.html") is not none
+    expect read_file("closing/checklist.html")?.count("HELD UP") == 1
+  })
+}
+
+test "build leaves alone a folder that has files in it" with scenarios {
+  with_tool(() => {
+    write_file("closing/signed.pdf", "scan")
+    expect run_command("build harbor.json --out closing") == CommandResult {
+      exit_code: 3,
+      stderr: "packets: can't write the --out folder: it already exists, so name a new or empty one\n",
+    }
+
+    expect read_file("closing/signed.pdf") == "scan" and read_file("closing/checklist.html") is none
+  })
+}
+
+test "whatever fails, the folder is whole or missing" with scenarios {
+  with_tool(() => check_all_or_nothing("build harbor.json --out closing"))
+}
+
+test "two builds at once never mix their packets" with scenarios {
+  with_tool(() => {
+    check_concurrent("build harbor.json --out closing", "build held.json --out closing", busy: [
+      "busy",
+    ])
   })
 }
