@@ -43,7 +43,8 @@ fn signature_page(wording: Wording) -> Text {
 
 pub fn tally(pages: [Page]) -> Text {
   held = pages.count(page => page.is_held())
-  "{pages.size.with_noun("page", "pages")}: {pages.size - held} ready, {held} held up."
+  ready = pages.size - held
+  "{pages.size.with_noun("page", "pages")}: {ready.with_commas()} ready, {held.with_commas()} held up."
 }
 
 fn bullets(reasons: [Text]) -> Text { reasons.map(reason => "    - {reason}.\n").join("") }
