@@ -19,7 +19,8 @@
    accounts for every one of those pages.
 
 ## Other rules
-- Names count as the same if they differ only in case, spaces, commas and periods.
+- Names count as the same if they differ only in case, spaces, commas, periods and invisible
+  characters.
 - A name, title, role or description is one line of text, with no control characters.
 - Two signers are paired as soon as the list allows: the first and second, then the first and third,
   the second and third, and so on. If both lead to one person, the later signer gives way first.

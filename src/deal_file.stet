@@ -78,9 +78,14 @@ fn namesake_mistakes(deal: Deal) -> List<Text> {
   mistakes
 }
 
-// Ignores case, spaces, commas and periods, so that "Acme, L.L.C." matches "ACME LLC".
+// Ignores case, spaces, commas and periods, so that "Acme, L.L.C." matches "ACME LLC". It also
+// ignores invisible characters, such as the soft hyphens that come with text pasted from a
+// contract.
 fn phrase_key(phrase: Str) -> Text {
-  parts = unicode.split_where(phrase, char => char.is_space() or char is ',' | '.')
+  parts = unicode.split_where(
+    phrase,
+    char => char.is_space() or char is ',' | '.' or unicode.is_default_ignorable(char),
+  )
   unicode.name_key(parts.join(""))
 }
 

@@ -81,8 +81,10 @@ test "an id can't mean two things" {
 
 test "namesakes each need a description of their own" {
   advice = "these have the same name, so merge them or give each its own description"
-  expect mistakes_after("Bob Ray", each("Ann Lee", " ANN  LEE", `Ann Lee", "description": "of Ely`))
-    == "people.ann, people.bob: {advice}"
+  expect mistakes_after(
+    "Bob Ray",
+    each("Ann Lee", " ANN  LEE", `Ann L\u00adee`, `Ann Lee", "description": "of Ely`),
+  ) == "people.ann, people.bob: {advice}"
   expect mistakes_after("Bob Ray", "Elm, L.L.C.") == "people.bob, companies.elm: {advice}"
 
   two_anns = small_deal
