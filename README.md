@@ -71,7 +71,7 @@ For any deal that has been read:
 ## What's only tested
 
 - That a page is held up only if there's no way to sign it. The search is compared with a model that
-  tries every possibility, on thousands of tangled deals.
+  tries every possibility, on small deals that are tangled at random.
 - Reading the deal file, the order in which signers are preferred, and the reasons given for a hold.
 - The words that are printed, the HTML files, and that the checklist matches the packets.
 - That the folder is whole or missing after a crash, a failing disk or two builds at once.
