@@ -24,6 +24,8 @@
 - A name, title, role or description is one line of text, with no control characters.
 - Two signers are paired as soon as the list allows: the first and second, then the first and third,
   the second and third, and so on. If both lead to one person, the later signer gives way first.
-- A signer who may sign alone is used alone, even if a joint signer is listed before them.
+- The list of signers is in order of preference, and is read only until it gives a way to sign. So a
+  signer who may sign alone is used alone, even if one joint signer is listed before them. But if two
+  who are listed before them can sign together, that pair is used.
 - People who are parties sign for themselves. Nobody can sign for them while they're away.
 - Pages follow the order of the documents and their parties. A role that's repeated is named once.
