@@ -58,6 +58,39 @@ pub data Party { party: Id, roles: Roles }
 pub Deal is Json
 pub TwoSignatureRule is Json { scope as "for" }
 
+pub spec fn is_known(id: Id, deal: Deal) -> Bool { deal.people.has(id) or deal.companies.has(id) }
+
+pub spec fn is_known_scope(scope: Scope, deal: Deal) -> Bool {
+  every word in scope {
+    word == everything or deal.kinds.has(word) or deal.documents.has(word)
+  }
+}
+
+// No id is both a person and a company, and no word in a scope can be read in two ways.
+pub spec fn is_unambiguous(deal: Deal) -> Bool {
+  (every id, _ in deal.companies { not deal.people.has(id) })
+    and (every kind in deal.kinds { not deal.documents.has(kind) })
+    and not deal.kinds.has(everything)
+    and not deal.documents.has(everything)
+}
+
+pub spec fn Company.is_resolved(self, deal: Deal) -> Bool {
+  (every record in @signers {
+    is_known(record.signer, deal) and is_known_scope(record.may_sign, deal)
+  }) and every rule in @two_signatures { is_known_scope(rule.scope, deal) }
+}
+
+pub spec fn Document.is_resolved(self, deal: Deal) -> Bool {
+  deal.kinds.has(@kind) and every entry in @parties { is_known(entry.party, deal) }
+}
+
+// Every id in the deal refers to something, and to one thing only.
+pub spec fn is_coherent(deal: Deal) -> Bool {
+  is_unambiguous(deal)
+    and (every _, company in deal.companies { company.is_resolved(deal) })
+    and every _, document in deal.documents { document.is_resolved(deal) }
+}
+
 // The name of a person or a company.
 pub fn Deal.name_of(self, id: Id) -> Str {
   if @people.get(id) is some(person) { person.name } else { @companies[id].name }

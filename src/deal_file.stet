@@ -2,19 +2,53 @@
 import json
 import scan
 import unicode
-import ./deal { Company, Deal, Id, Period, Scope, everything }
+import ./deal {
+  Company, Deal, Document, Id, Period, Person, Scope, everything, is_coherent, is_known,
+  is_known_scope, is_unambiguous,
+}
 
 // Each mistake is a line for the user, which begins with its place in the file.
 pub data Mistakes { lines: List<Text> }
 
-// In the deal that this returns, every id refers to something.
+spec fn runs_forward(period: Period) -> Bool {
+  not (period.from is some(first) and period.until is some(last) and first > last)
+}
+
+spec fn has_forward_absences(person: Person) -> Bool {
+  every period in person.away { runs_forward(period) }
+}
+
+spec fn has_forward_terms(company: Company) -> Bool {
+  every record in company.signers { runs_forward(record.term) }
+}
+
+spec fn has_forward_periods(deal: Deal) -> Bool {
+  (every _, person in deal.people { has_forward_absences(person) })
+    and every _, company in deal.companies { has_forward_terms(company) }
+}
+
 pub fn parse(text: Str) -> Deal {
+  claim if succeeds { is_coherent(result) and has_forward_periods(result) }
+
+  // Nothing else is refused, apart from bad JSON and namesakes.
+  claim if json.decode_strict<Deal>(text) returns written {
+    if is_coherent(written)
+        and has_forward_periods(written)
+        and namesake_mistakes(written).is_empty() {
+      succeeds and identical(result, written)
+    }
+  }
+
   // A misspelled field is refused, since skipping it could drop a limit on someone's authority.
   parsed = json.decode_strict<Deal>(text) catch e {
     fail Mistakes { lines: [describe_json_error(text, e)] }
   }
 
-  lines = id_mistakes(parsed) + namesake_mistakes(parsed) + record_mistakes(parsed)
+  lines = id_mistakes(parsed)
+    + namesake_mistakes(parsed)
+    + person_mistakes(parsed)
+    + company_mistakes(parsed)
+    + document_mistakes(parsed)
   if not lines.is_empty() { fail Mistakes { lines } }
   parsed
 }
@@ -30,6 +64,8 @@ fn describe_json_error(text: Str, e: json.Error) -> Text {
 
 // Finds the ids that could mean two things.
 fn id_mistakes(deal: Deal) -> List<Text> {
+  claim result.is_empty() == is_unambiguous(deal)
+
   var mistakes = List<Text>()
   for id, _ in deal.companies {
     if deal.people.has(id) { mistakes.push("companies.{id}: a person has this id too") }
@@ -89,32 +125,60 @@ fn phrase_key(phrase: Str) -> Text {
   unicode.name_key(parts.join(""))
 }
 
-fn record_mistakes(deal: Deal) -> List<Text> {
+fn person_mistakes(deal: Deal) -> List<Text> {
+  claim result.is_empty() == every _, person in deal.people { has_forward_absences(person) }
+
   var mistakes = List<Text>()
-  for id, person in deal.people {
-    for at, period in person.away {
-      check_period(period, "people.{id}.away[{at}]", edit mistakes)
-    }
+  for id, person in deal.people { check_person(person, "people.{id}", edit mistakes) }
+  mistakes
+}
+
+fn company_mistakes(deal: Deal) -> List<Text> {
+  claim result.is_empty() == every _, company in deal.companies {
+    company.is_resolved(deal) and has_forward_terms(company)
   }
 
+  var mistakes = List<Text>()
   for id, company in deal.companies {
     check_company(deal, company, "companies.{id}", edit mistakes)
-  }
-
-  for id, document in deal.documents {
-    if not deal.kinds.has(document.kind) {
-      mistakes.push("documents.{id}.kind: \"{document.kind}\" isn't listed in kinds")
-    }
-
-    for at, entry in document.parties {
-      check_known(deal, entry.party, "documents.{id}.parties[{at}].party", edit mistakes)
-    }
   }
 
   mistakes
 }
 
+fn document_mistakes(deal: Deal) -> List<Text> {
+  claim result.is_empty() == every _, document in deal.documents { document.is_resolved(deal) }
+
+  var mistakes = List<Text>()
+  for id, document in deal.documents {
+    check_document(deal, document, "documents.{id}", edit mistakes)
+  }
+
+  mistakes
+}
+
+fn check_person(person: Person, place: Str, edit mistakes: List<Text>) {
+  claim mistakes.is_empty() == ((old mistakes).is_empty() and has_forward_absences(person))
+
+  for at, period in person.away { check_period(period, "{place}.away[{at}]", edit mistakes) }
+}
+
+fn check_document(deal: Deal, document: Document, place: Str, edit mistakes: List<Text>) {
+  claim mistakes.is_empty() == ((old mistakes).is_empty() and document.is_resolved(deal))
+
+  if not deal.kinds.has(document.kind) {
+    mistakes.push("{place}.kind: \"{document.kind}\" isn't listed in kinds")
+  }
+
+  for at, entry in document.parties {
+    check_known(deal, entry.party, "{place}.parties[{at}].party", edit mistakes)
+  }
+}
+
 fn check_company(deal: Deal, company: Company, place: Str, edit mistakes: List<Text>) {
+  claim mistakes.is_empty()
+    == ((old mistakes).is_empty() and company.is_resolved(deal) and has_forward_terms(company))
+
   for at, authority in company.signers {
     check_known(deal, authority.signer, "{place}.signers[{at}].signer", edit mistakes)
     check_scope(deal, authority.may_sign, "{place}.signers[{at}].may_sign", edit mistakes)
@@ -127,12 +191,16 @@ fn check_company(deal: Deal, company: Company, place: Str, edit mistakes: List<T
 }
 
 fn check_known(deal: Deal, id: Id, place: Str, edit mistakes: List<Text>) {
+  claim mistakes.is_empty() == ((old mistakes).is_empty() and is_known(id, deal))
+
   if not deal.people.has(id) and not deal.companies.has(id) {
     mistakes.push("{place}: no person or company has the id \"{id}\"")
   }
 }
 
 fn check_scope(deal: Deal, scope: Scope, place: Str, edit mistakes: List<Text>) {
+  claim mistakes.is_empty() == ((old mistakes).is_empty() and is_known_scope(scope, deal))
+
   for word in scope {
     if word != everything and not deal.kinds.has(word) and not deal.documents.has(word) {
       mistakes.push("{place}: \"{word}\" isn't a kind, a document or \"{everything}\"")

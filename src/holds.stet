@@ -1,6 +1,6 @@
 // Explains why a party can't sign, so that the legal team knows which record to look at.
 import ./authority { Occasion, Refusal, refusal }
-import ./deal { Deal, Id }
+import ./deal { Deal, Id, is_coherent }
 import ./search { DeadEnds, find_chain }
 
 table describe(refused: Refusal) -> Str {
@@ -16,6 +16,8 @@ data Explanation { lines: List<Text> = [], companies_seen: Set<Id> = Set() }
 
 // Returns a line for each record in the way. It's only for a party that has no chain.
 pub fn explain(deal: Deal, occasion: Occasion, party: Id, edit dead_ends: DeadEnds) -> List<Text> {
+  proved require is_coherent(deal)
+
   if deal.people.has(party) { return ["{deal.name_of(party)} {away}"] }
 
   var explanation = Explanation {}
@@ -31,6 +33,8 @@ fn Explanation.add_company(
   path: [Id],
   edit dead_ends: DeadEnds,
 ) {
+  proved require is_coherent(deal)
+
   id = path[path.size - 1]
   if not @companies_seen.add(id) { return }
   company = deal.companies[id]

@@ -3,7 +3,7 @@ import cli
 import file_trees
 import io
 import system
-import ./deal { Deal }
+import ./deal { Deal, is_coherent }
 import ./deal_file
 import ./packets { collate }
 import ./pages { all_pages }
@@ -30,6 +30,8 @@ const bad_input_code: u8 = 2
 const write_failed_code: u8 = 3
 
 fn read_deal(file: cli.File) -> Deal {
+  claim if succeeds { is_coherent(result) }
+
   text = io.read_text(file.path()) catch e { fail Failure.bad_input([e.unquoted()]) }
   deal_file.parse(text) catch e {
     fail Failure.bad_input(e.lines.map(line => "{file.text()}: {line}"))

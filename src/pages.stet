@@ -1,7 +1,7 @@
 // Makes the signature pages. Each has one block, which is for one party to one document.
 import ./authority { Occasion }
 import ./chain { Chain, is_sound }
-import ./deal { Deal, Id, Party, Phrase }
+import ./deal { Deal, Id, Party, Phrase, is_coherent }
 import ./holds
 import ./search { DeadEnds, find_chain }
 
@@ -39,6 +39,7 @@ pub spec fn page_count(pages: [Page], document: Id, party: Id) -> Int {
 
 // Returns the pages in the order of the documents, and then of their parties.
 pub fn all_pages(deal: Deal) -> List<Page> {
+  proved require is_coherent(deal)
   claim every page in result { is_right(page, deal) }
   claim every id, document in deal.documents {
     every entry in document.parties { page_count(result, id, entry.party) == 1 }
@@ -60,6 +61,7 @@ pub fn all_pages(deal: Deal) -> List<Page> {
 
 fn document_pages(deal: Deal, id: Id) -> List<Page> {
   require deal.documents.has(id)
+  proved require is_coherent(deal)
   claim every page in result { page.document == id and is_right(page, deal) }
   claim every entry in deal.documents[id].parties { page_count(result, id, entry.party) == 1 }
 

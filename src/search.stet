@@ -1,7 +1,7 @@
 // Finds a chain by which a party can sign, trying each company's signers in their recorded order.
 import ./authority { Occasion, is_available, needs_second_signature, refusal }
 import ./chain { Chain, Link, involves, is_empowered, is_sound, share_nobody }
-import ./deal { Company, Deal, Id }
+import ./deal { Company, Deal, Id, is_coherent, is_known }
 
 // The searches that have failed, which aren't tried again. Each is a company and the people that it
 // had to do without. They only hold for one occasion.
@@ -28,6 +28,7 @@ spec fn Search.allows(self, chain: Chain, id: Id) -> Bool {
 data Candidate { link: Link, barred: List<Id> }
 
 pub fn find_chain(deal: Deal, occasion: Occasion, party: Id, edit dead_ends: DeadEnds) -> Chain? {
+  proved require is_coherent(deal) and is_known(party, deal)
   claim if result is some(found) { is_sound(found, party, deal, occasion) }
 
   Search { deal, occasion, path: [] }.sign(party, [], edit dead_ends)
@@ -35,6 +36,7 @@ pub fn find_chain(deal: Deal, occasion: Occasion, party: Id, edit dead_ends: Dea
 
 // Finds a way for `id` to sign without the barred people, who are kept for another signature.
 fn Search.sign(self, id: Id, barred: [Id], edit dead_ends: DeadEnds) -> Chain? {
+  proved require is_coherent(@deal) and is_known(id, @deal)
   claim if result is some(found) { @allows(found, id) }
 
   if @path.has(id) { return none }
@@ -49,7 +51,8 @@ fn Search.sign(self, id: Id, barred: [Id], edit dead_ends: DeadEnds) -> Chain? {
   attempt = (id, barred.sorted())
   if dead_ends.searches.has(attempt) { return none }
 
-  company = @deal.companies.get(id) else panic("a deal's ids were checked when it was read")
+  prove @deal.companies.has(id)  // So this lookup can't panic.
+  company = @deal.companies[id]
   known_dead_ends = dead_ends.searches.size
   below = Search { ..self, path: @path + [id] }
   found = below.choose_signers(id, company, barred, edit dead_ends)
@@ -71,6 +74,7 @@ fn Search.choose_signers(
   barred: [Id],
   edit dead_ends: DeadEnds,
 ) -> Chain? {
+  proved require is_coherent(@deal)
   proved require @deal.companies.get(id) == company and @path.has(id)
   claim if result is some(found) { is_sound(found, id, @deal, @occasion) }
   claim if result is some(found) {
@@ -110,6 +114,7 @@ fn Search.separate(
   second: Candidate,
   edit dead_ends: DeadEnds,
 ) -> (Link, Link)? {
+  proved require is_coherent(@deal)
   proved require @allows(first.link.chain, first.link.authority.signer)
   proved require @allows(second.link.chain, second.link.authority.signer)
   claim if result is some((left, right)) {
@@ -134,6 +139,7 @@ fn Search.separate(
 }
 
 fn Search.without(self, candidate: Candidate, person: Id, edit dead_ends: DeadEnds) -> Candidate? {
+  proved require is_coherent(@deal) and is_known(candidate.link.authority.signer, @deal)
   claim if result is some(other) {
     other.link.authority == candidate.link.authority
       and @allows(other.link.chain, other.link.authority.signer)
