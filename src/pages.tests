@@ -1,5 +1,6 @@
 import ./deal { Authority, Document }
-import ./samples { company_with, deal_with, director, note, run_by }
+import ./model { Model }
+import ./samples { company_with, deal_with, director, note, run_by, varied_deals }
 
 test "a party that's listed twice gets one block, with each of its roles once" {
   var deal = deal_with([("a", run_by(["ann"]))])
@@ -22,4 +23,18 @@ test "a hold affects only its own page" {
 
   expect all_pages(deal).map(page => "{page.document}/{page.party} {page.status is :ready(_)}")
     == ["note/a false", "note/bob true", "office/a true"]
+}
+
+test "on any document, a page is held up only if the model finds no way to sign it" (seed: u64) {
+  for deal in varied_deals(seed) {
+    pages = all_pages(deal)
+    expect pages.size == 30
+    for page in pages {
+      ways = Model { deal, document: page.document }.ways(page.party)
+      match page.status {
+        :ready(chain) => expect ways.any(way => way.people == chain.people().sorted())
+        :held(_) => expect ways.is_empty()
+      }
+    }
+  }
 }

@@ -3,7 +3,7 @@ import random
 import time
 import ./authority { Occasion }
 import ./deal {
-  Amount, Authority, Company, Deal, Document, Id, Party, Period, Person, TwoSignatureRule,
+  Amount, Authority, Company, Deal, Document, Id, Party, Period, Person, Scope, TwoSignatureRule,
 }
 
 pub fn march(day: Int) -> time.Date { time.Date.of(2027, 3, day) else panic("no such day") }
@@ -83,4 +83,93 @@ pub fn tangled_deal(seed: u64) -> Deal {
   }
 
   deal_with(companies)
+}
+
+const document_ids: List<Id> = ["note", "bond", "office"]
+const person_ids: List<Id> = ["ann", "bob", "cy", "dee", "zoe"]
+
+// A tangled deal with three documents, in which every kind of rule covers some and not others.
+// Each record has its own title, and all the companies and people are parties to each document.
+fn varied_deal(edit rng: random.Rng) -> Deal {
+  var companies = List<(Id, Company)>()
+  for id in company_ids { companies.push((id, draw_company(id, edit rng))) }
+
+  var deal = deal_with(companies)
+  deal.people["dee"] = Person { name: "Dee", description: "an individual" }
+  deal.people["cy"].away = [Period { until: march(1) }, draw_period(edit rng)]
+  for id in document_ids {
+    var parties = List<Party>()
+    for party in company_ids + person_ids + ["a", "b", "ann"] {
+      var entry = Party { party, roles: ["Maker", "Agent", "Holder", "Pledgor"] }
+      rng.shuffle(edit entry.roles)
+      entry.roles.truncate(1 + rng.below(2))
+      parties.push(entry)
+    }
+
+    rng.shuffle(edit parties)
+    kind: Id = if id == "office" { "lease" } else { "loan" }
+    deal.documents[id] = Document { title: "The {id}", kind, value: draw_amount(edit rng), parties }
+  }
+
+  deal
+}
+
+fn draw_company(id: Id, edit rng: random.Rng) -> Company {
+  everyone = company_ids + person_ids + ["ann", "bob"]
+  var company = run_by([])
+  if rng.below(2) == 0 {
+    company.description = "a company of {id.upper_ascii()} County"
+  }
+
+  for _ in 0..rng.below(3) {
+    company.two_signatures.push(TwoSignatureRule {
+      scope: draw_scope(edit rng),
+      above: draw_amount(edit rng),
+    })
+  }
+
+  for at in 0..rng.below(6) {
+    var record = Authority {
+      ..director(everyone[rng.below(everyone.size)]),
+      title: "Officer {id}{at}",
+    }
+
+    if rng.below(5) == 0 { record.may_sign = draw_scope(edit rng) }
+    if rng.below(5) == 0 { record.up_to = draw_amount(edit rng) }
+    if rng.below(5) == 0 { record.term = draw_period(edit rng) }
+    record.jointly = rng.below(5) == 0
+    company.signers.push(record)
+  }
+
+  company
+}
+
+fn draw_scope(edit rng: random.Rng) -> Scope {
+  words = document_ids + ["everything", "loan", "lease"]
+  var scope: Scope = [words[rng.below(words.size)]]
+  if rng.below(2) == 0 { scope.push(words[rng.below(words.size)]) }
+  scope
+}
+
+// Values, limits and thresholds all come from here, so they often tie or differ by a cent.
+fn draw_amount(edit rng: random.Rng) -> Amount? {
+  amounts: [Amount?] = [none, 0, 1000, 1000.01]
+  amounts[rng.below(amounts.size)]
+}
+
+// Each end is open, or within a day of the signing date.
+fn draw_period(edit rng: random.Rng) -> Period {
+  first = 14 + rng.below(3)
+  last = first + rng.below(17 - first)
+  Period {
+    from: if rng.below(3) == 0 { none } else { march(first) },
+    until: if rng.below(3) == 0 { none } else { march(last) },
+  }
+}
+
+// Returns enough varied deals that one run of a test meets the rarer tangles.
+pub fn varied_deals(seed: u64, count: Size = 10) -> List<Deal> {
+  var rng = random.new(seed), deals = List<Deal>()
+  for _ in 0..count { deals.push(varied_deal(edit rng)) }
+  deals
 }
