@@ -23,7 +23,9 @@
   characters.
 - A name, title, role or description is one line of text, with no control characters.
 - Two signers are paired as soon as the list allows: the first and second, then the first and third,
-  the second and third, and so on. If both lead to one person, the later signer gives way first.
+  the second and third, and so on. If both lead to one person, the later signer gives way first:
+  the earlier one signs in its most preferred way that leaves the later one any way to sign, and the
+  later one in its most preferred way with the people who are left.
 - The list of signers is in order of preference, and is read only until it gives a way to sign. So a
   signer who may sign alone is used alone, even if one joint signer is listed before them. But if two
   who are listed before them can sign together, that pair is used.

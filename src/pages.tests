@@ -38,3 +38,12 @@ test "on any document, a page is held up only if the model finds no way to sign 
     }
   }
 }
+
+test "on any document, a page is signed in the way that the model prefers" (seed: u64) {
+  for deal in varied_deals(seed) {
+    for page in all_pages(deal) {
+      :ready(chain) = page.status else continue
+      expect chain == Model { deal, document: page.document }.ways(page.party)[0].chain
+    }
+  }
+}

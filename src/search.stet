@@ -96,7 +96,7 @@ fn Search.choose_signers(
     latest = Candidate { link, barred }
     for earlier in waiting {
       if earlier.link.authority.signer == authority.signer { continue }
-      (first, second) = @separate(earlier, latest, edit dead_ends) else continue
+      (first, second) = @separate(earlier, latest, none, edit dead_ends) else continue
       return :jointly(id, first, second)
     }
 
@@ -106,23 +106,36 @@ fn Search.choose_signers(
   none
 }
 
-// Finds ways for both to sign that share no person. If someone is on both sides, then any answer
-// does without that person on at least one of them, so trying each side in turn misses nothing.
+// Both links are ways for these two signers to sign, and they share no person.
+spec fn Search.allows_pair(self, pair: (Link, Link), first: Candidate, second: Candidate) -> Bool {
+  (left, right) = pair
+  left.authority == first.link.authority
+    and right.authority == second.link.authority
+    and @allows(left.chain, left.authority.signer)
+    and @allows(right.chain, right.authority.signer)
+    and share_nobody(left.chain, right.chain)
+}
+
+// Finds the preferred ways for both to sign that share no person, or returns `best` if it can't
+// improve on that. If someone is on both sides, then any answer does without that person on at
+// least one of them, so trying each side in turn misses nothing.
 fn Search.separate(
   self,
   first: Candidate,
   second: Candidate,
+  take best: (Link, Link)?,
   edit dead_ends: DeadEnds,
 ) -> (Link, Link)? {
   proved require is_coherent(@deal)
   proved require @allows(first.link.chain, first.link.authority.signer)
   proved require @allows(second.link.chain, second.link.authority.signer)
-  claim if result is some((left, right)) {
-    left.authority == first.link.authority
-      and right.authority == second.link.authority
-      and @allows(left.chain, left.authority.signer)
-      and @allows(right.chain, right.authority.signer)
-      and share_nobody(left.chain, right.chain)
+  proved require if best is some(pair) { @allows_pair(pair, first, second) }
+  claim if result is some(pair) { @allows_pair(pair, first, second) }
+
+  // Barring more people can only push each side further down its list.
+  if best is some((left, right))
+      and (@rank(left), @rank(right)) <= (@rank(first.link), @rank(second.link)) {
+    return best
   }
 
   first_people = first.link.chain.people()
@@ -131,11 +144,29 @@ fn Search.separate(
     else return (copy first.link, copy second.link)
 
   if @without(second, contested, edit dead_ends) is some(other) {
-    if @separate(first, other, edit dead_ends) is some(pair) { return pair }
+    best = @separate(first, other, best, edit dead_ends)
   }
 
-  other = try @without(first, contested, edit dead_ends)
-  @separate(other, second, edit dead_ends)
+  // If the first side had to give way after all, the second may have given way for nothing.
+  if best is some((left, _)) and left == first.link { return best }
+  other = @without(first, contested, edit dead_ends) else return best
+  @separate(other, second, best, edit dead_ends)
+}
+
+// Of two ways for a link's signer to sign, the one with the lower rank is preferred. The rank is
+// the place of each record in its company's list, and a pair is placed by its later record.
+fn Search.rank(self, link: Link) -> List<Int> {
+  match link.chain {
+    :person(_) => []
+    :alone(company, only) => [@place(company, only), -1] + @rank(only)
+    :jointly(company, first, second) =>
+      [@place(company, second), @place(company, first)] + @rank(first) + @rank(second)
+  }
+}
+
+fn Search.place(self, company: Id, link: Link) -> Int {
+  @deal.companies[company].signers.find(link.authority)
+    else panic("each link is one of its company's records")
 }
 
 fn Search.without(self, candidate: Candidate, person: Id, edit dead_ends: DeadEnds) -> Candidate? {

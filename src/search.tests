@@ -140,3 +140,13 @@ test "a party is held up only if a search of every possibility finds no way to s
     }
   }
 }
+
+test "a signer that gave way goes back to its first choice if the other side no longer needs them" {
+  companies: [(Id, Company)] = [
+    ("a", two_of(["b", "c"])),
+    ("b", run_by(["d", "cy"])),
+    ("c", run_by(["ann", "bob"])),
+    ("d", two_of(["ann", "bob"])),
+  ]
+  expect signing("a", companies) == "a > (b > cy + c > ann)"
+}
