@@ -62,6 +62,11 @@ pub spec fn is_sound(chain: Chain, id: Id, deal: Deal, occasion: Occasion) -> Bo
   }
 }
 
+// The records give `id` no way at all to sign.
+pub spec fn cannot_sign(id: Id, deal: Deal, occasion: Occasion) -> Bool {
+  every chain: Chain { not is_sound(chain, id, deal, occasion) }
+}
+
 // The link is one of the company's own records, covers the occasion, and doesn't lead back to it.
 pub spec fn is_empowered(link: Link, id: Id, company: Company, occasion: Occasion) -> Bool {
   company.signers.has(link.authority)

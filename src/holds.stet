@@ -16,7 +16,8 @@ data Explanation { lines: List<Text> = [], companies_seen: Set<Id> = Set() }
 
 // Returns a line for each record in the way. It's only for a party that has no chain.
 pub fn explain(deal: Deal, occasion: Occasion, party: Id, edit dead_ends: DeadEnds) -> List<Text> {
-  proved require is_coherent(deal)
+  proved require is_coherent(deal) and dead_ends.are_true(deal, occasion)
+  claim dead_ends.are_true(deal, occasion)
 
   if deal.people.has(party) { return ["{deal.name_of(party)} {away}"] }
 
@@ -33,7 +34,8 @@ fn Explanation.add_company(
   path: [Id],
   edit dead_ends: DeadEnds,
 ) {
-  proved require is_coherent(deal)
+  proved require is_coherent(deal) and dead_ends.are_true(deal, occasion)
+  claim dead_ends.are_true(deal, occasion)
 
   id = path[path.size - 1]
   if not @companies_seen.add(id) { return }

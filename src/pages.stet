@@ -1,6 +1,6 @@
 // Makes the signature pages. Each has one block, which is for one party to one document.
 import ./authority { Occasion }
-import ./chain { Chain, is_sound }
+import ./chain { Chain, cannot_sign, is_sound }
 import ./deal { Deal, Id, Party, Phrase, is_coherent }
 import ./holds
 import ./search { DeadEnds, find_chain }
@@ -14,23 +14,26 @@ spec fn has_role(parties: [Party], party: Id, role: Phrase) -> Bool {
   any entry in parties { entry.party == party and entry.roles.has(role) }
 }
 
-// The page is for one of the document's parties, names just its roles, and is soundly signed or
-// held.
+// The page is for one of the document's parties, names just its roles, and is soundly signed, or
+// else held up because there's no way to sign it.
 pub spec fn is_right(page: Page, deal: Deal) -> Bool {
   deal.documents.get(page.document) is some(document)
     and document.parties.any(entry => entry.party == page.party)
     and (every role: Phrase {
       page.roles.has(role) == has_role(document.parties, page.party, role)
     })
-    and if page.status is :ready(chain) {
-      is_sound(chain, page.party, deal, Occasion {
-        document_id: page.document,
-        document,
-        date: deal.signing_date,
-      })
-    } else {
-      true
-    }
+    and is_right_status(page, deal, Occasion {
+      document_id: page.document,
+      document,
+      date: deal.signing_date,
+    })
+}
+
+spec fn is_right_status(page: Page, deal: Deal, occasion: Occasion) -> Bool {
+  match page.status {
+    :ready(chain) => is_sound(chain, page.party, deal, occasion)
+    :held(_) => cannot_sign(page.party, deal, occasion)
+  }
 }
 
 pub spec fn page_count(pages: [Page], document: Id, party: Id) -> Int {

@@ -1,7 +1,11 @@
 // Finds a chain by which a party can sign, trying each company's signers in their recorded order.
-import ./authority { Occasion, is_available, needs_second_signature, refusal }
-import ./chain { Chain, Link, involves, is_empowered, is_sound, share_nobody }
-import ./deal { Company, Deal, Id, is_coherent, is_known }
+part search_proof
+
+import ./authority {
+  Occasion, is_authorized, is_enough_alone, is_available, needs_second_signature, refusal,
+}
+import ./chain { Chain, Link, cannot_sign, hands, involves, is_empowered, is_sound, share_nobody }
+import ./deal { Authority, Company, Deal, Id, is_coherent, is_known }
 
 // The searches that have failed, which aren't tried again. Each is a company and the people that it
 // had to do without. They only hold for one occasion.
@@ -9,7 +13,14 @@ pub type DeadEnds { searches: Set<(Id, List<Id>)> = Set() }
 
 pub fn DeadEnds.new() -> DeadEnds { DeadEnds {} }
 
+// Each of the searches really has no answer on this occasion.
+pub spec fn DeadEnds.are_true(self, deal: Deal, occasion: Occasion) -> Bool {
+  Search { deal, occasion, path: [] }.can_trust(self)
+}
+
 fn DeadEnds.truncate(edit self, size: Size) {
+  claim @searches.keys() == (old @searches).keys().first_items(size)
+
   while @searches.size > size { @searches.swap_remove(@searches.key_at(@searches.size - 1)) }
 }
 
@@ -29,15 +40,20 @@ data Candidate { link: Link, barred: List<Id> }
 
 pub fn find_chain(deal: Deal, occasion: Occasion, party: Id, edit dead_ends: DeadEnds) -> Chain? {
   proved require is_coherent(deal) and is_known(party, deal)
+  proved require dead_ends.are_true(deal, occasion)
   claim if result is some(found) { is_sound(found, party, deal, occasion) }
+  claim if result is none { cannot_sign(party, deal, occasion) }
+  claim dead_ends.are_true(deal, occasion)
 
   Search { deal, occasion, path: [] }.sign(party, [], edit dead_ends)
 }
 
 // Finds a way for `id` to sign without the barred people, who are kept for another signature.
 fn Search.sign(self, id: Id, barred: [Id], edit dead_ends: DeadEnds) -> Chain? {
-  proved require is_coherent(@deal) and is_known(id, @deal)
+  proved require is_coherent(@deal) and is_known(id, @deal) and @can_trust(dead_ends)
   claim if result is some(found) { @allows(found, id) }
+  claim if result is none { @is_hopeless(id, barred) }
+  claim @can_trust(dead_ends) and dead_ends.extends(old dead_ends, barred)
 
   if @path.has(id) { return none }
   if @deal.people.get(id) is some(person) {
@@ -49,14 +65,22 @@ fn Search.sign(self, id: Id, barred: [Id], edit dead_ends: DeadEnds) -> Chain? {
   }
 
   attempt = (id, barred.sorted())
-  if dead_ends.searches.has(attempt) { return none }
+  if dead_ends.searches.has(attempt) {
+    proof hopeless_without_more(self, id, attempt.1, barred)
+    return none
+  }
 
   prove @deal.companies.has(id)  // So this lookup can't panic.
   company = @deal.companies[id]
   known_dead_ends = dead_ends.searches.size
   below = Search { ..self, path: @path + [id] }
+  spec before = dead_ends
+  proof trust_goes_down(self, below, id, dead_ends)
   found = below.choose_signers(id, company, barred, edit dead_ends)
   if found is none {
+    proof no_signer_is_no_way(self, below, id, barred)
+    proof trust_comes_back(self, below, id, barred, before, dead_ends)
+    proof hopeless_without_more(self, id, barred, attempt.1)
     dead_ends.searches.add(attempt)
   } else {
     // A company below this one may have failed only because it led back here.
@@ -74,15 +98,32 @@ fn Search.choose_signers(
   barred: [Id],
   edit dead_ends: DeadEnds,
 ) -> Chain? {
-  proved require is_coherent(@deal)
+  proved require is_coherent(@deal) and @can_trust(dead_ends)
   proved require @deal.companies.get(id) == company and @path.has(id)
   claim if result is some(found) { is_sound(found, id, @deal, @occasion) }
   claim if result is some(found) {
     every above in @path { above == id or not involves(found, above) }
   }
 
+  claim if result is none { @has_no_signers(company, barred) }
+  claim @can_trust(dead_ends) and dead_ends.extends(old dead_ends, barred)
+
   var waiting = List<Candidate>()
-  for authority in company.signers {
+  for at, authority in company.signers {
+    invariant @can_trust(dead_ends) and dead_ends.extends(old dead_ends, barred)
+    invariant every earlier in waiting { earlier.barred == barred }
+    invariant every record in company.signers[..at] {
+      @is_useless(record, barred)
+        or (not is_enough_alone(company, record, @occasion)
+          and any earlier in waiting { earlier.link.authority == record })
+    }
+
+    invariant every one in waiting {
+      every other in waiting {
+        @cannot_pair(one.link.authority, other.link.authority, barred)
+      }
+    }
+
     invariant every earlier in waiting {
       is_empowered(earlier.link, id, company, @occasion)
         and @allows(earlier.link.chain, earlier.link.authority.signer)
@@ -94,7 +135,12 @@ fn Search.choose_signers(
     if not needs_second_signature(company, authority, @occasion) { return :alone(id, link) }
 
     latest = Candidate { link, barred }
-    for earlier in waiting {
+    for tried, earlier in waiting {
+      invariant @can_trust(dead_ends) and dead_ends.extends(old dead_ends, barred)
+      invariant every one in waiting[..tried] {
+        @cannot_pair(one.link.authority, authority, barred)
+      }
+
       if earlier.link.authority.signer == authority.signer { continue }
       (first, second) = @separate(earlier, latest, none, edit dead_ends) else continue
       return :jointly(id, first, second)
@@ -126,11 +172,20 @@ fn Search.separate(
   take best: (Link, Link)?,
   edit dead_ends: DeadEnds,
 ) -> (Link, Link)? {
-  proved require is_coherent(@deal)
+  proved require is_coherent(@deal) and @can_trust(dead_ends)
   proved require @allows(first.link.chain, first.link.authority.signer)
   proved require @allows(second.link.chain, second.link.authority.signer)
   proved require if best is some(pair) { @allows_pair(pair, first, second) }
   claim if result is some(pair) { @allows_pair(pair, first, second) }
+  claim if result is none {
+    (old best) is none
+      and @always_clash(
+        first.link.authority.signer, first.barred, second.link.authority.signer, second.barred,
+      )
+  }
+
+  claim @can_trust(dead_ends)
+  claim dead_ends.extends_either(old dead_ends, first.barred, second.barred)
 
   // Barring more people can only push each side further down its list.
   if best is some((left, right))
@@ -149,8 +204,18 @@ fn Search.separate(
 
   // If the first side had to give way after all, the second may have given way for nothing.
   if best is some((left, _)) and left == first.link { return best }
-  other = @without(first, contested, edit dead_ends) else return best
-  @separate(other, second, best, edit dead_ends)
+  if @without(first, contested, edit dead_ends) is some(other) {
+    best = @separate(other, second, best, edit dead_ends)
+  }
+
+  proof if best is none {
+    one_side_gives_way(
+      self, first.link.authority.signer, first.barred, second.link.authority.signer, second.barred,
+      contested,
+    )
+  }
+
+  best
 }
 
 // Of two ways for a link's signer to sign, the one with the lower rank is preferred. The rank is
@@ -171,10 +236,18 @@ fn Search.place(self, company: Id, link: Link) -> Int {
 
 fn Search.without(self, candidate: Candidate, person: Id, edit dead_ends: DeadEnds) -> Candidate? {
   proved require is_coherent(@deal) and is_known(candidate.link.authority.signer, @deal)
+  proved require @can_trust(dead_ends)
   claim if result is some(other) {
     other.link.authority == candidate.link.authority
+      and other.barred == candidate.barred + [person]
       and @allows(other.link.chain, other.link.authority.signer)
   }
+
+  claim if result is none {
+    @is_hopeless(candidate.link.authority.signer, candidate.barred + [person])
+  }
+
+  claim @can_trust(dead_ends) and dead_ends.extends(old dead_ends, candidate.barred)
 
   authority = candidate.link.authority
   barred = candidate.barred + [person]

@@ -1,4 +1,3 @@
-import ./deal { Authority }
 import ./samples {
   company_ids, company_with, deal_with, director, note, run_by, tangled_deal, two_of,
 }
