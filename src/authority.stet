@@ -42,9 +42,20 @@ pub spec fn is_enough_alone(company: Company, authority: Authority, occasion: Oc
   }
 }
 
+pub spec fn is_true_of(refused: Refusal, authority: Authority, occasion: Occasion) -> Bool {
+  match refused {
+    :out_of_scope => not is_in_scope(occasion, authority.may_sign)
+    :out_of_term => not is_during(occasion.date, authority.term)
+    :over_limit =>
+      authority.up_to is some(limit) and occasion.document.value is some(value) and limit < value
+    :value_unknown => authority.up_to is not none and occasion.document.value is none
+  }
+}
+
 // Returns why the record doesn't cover the occasion, or none if it does.
 pub fn refusal(authority: Authority, occasion: Occasion) -> Refusal? {
   claim (result is none) == is_authorized(authority, occasion)
+  claim if result is some(refused) { is_true_of(refused, authority, occasion) }
 
   if not covers(authority.may_sign, occasion) { return :out_of_scope }
   if not includes(authority.term, occasion.date) { return :out_of_term }

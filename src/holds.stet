@@ -1,29 +1,106 @@
 // Explains why a party can't sign, so that the legal team knows which record to look at.
-import ./authority { Occasion, Refusal, refusal }
-import ./deal { Deal, Id, is_coherent }
+import ./authority {
+  Occasion, Refusal, is_authorized, is_enough_alone, is_present, is_true_of, refusal,
+}
+import ./chain { Chain, Link, cannot_sign, involves, is_sound }
+import ./deal { Authority, Deal, Id, is_coherent, is_known }
 import ./search { DeadEnds, find_chain }
 
-table describe(refused: Refusal) -> Str {
-  :out_of_scope  => "has no authority for this document"
-  :out_of_term   => "has no authority on the signing date"
-  :over_limit    => "has a limit below this document's value"
-  :value_unknown => "has a limit, and this document states no value"
+type Reason = party_away(Id) | no_signers(company: Id) | record(company: Id, Authority, Obstacle)
+
+// What keeps one of a company's records from being used.
+type Obstacle = refused(Refusal) | loops | needs_second | away | stuck
+
+spec fn is_away(id: Id, deal: Deal, occasion: Occasion) -> Bool {
+  deal.people.get(id) is some(person) and not is_present(person, occasion.date)
 }
 
-const away = "is away on the signing date"
+// Each company on the path is a recorded signer of the one before it.
+spec fn is_trail(path: [Id], deal: Deal) -> Bool {
+  every at in 1..path.size {
+    deal.companies.get(path[at - 1]) is some(company)
+      and any record in company.signers { record.signer == path[at] }
+  }
+}
 
-data Explanation { lines: List<Text> = [], companies_seen: Set<Id> = Set() }
+spec fn leads_to(from: Id, to: Id, deal: Deal) -> Bool {
+  any path: List<Id> {
+    is_trail(path, deal) and path.has(from) and path.last() == to
+  }
+}
 
-// Returns a line for each record in the way. It's only for a party that has no chain.
+spec fn Obstacle.is_true(self, id: Id, record: Authority, deal: Deal, occasion: Occasion) -> Bool {
+  deal.companies.get(id) is some(company) and company.signers.has(record) and match self {
+    :refused(refused) => is_true_of(refused, record, occasion)
+    :loops => leads_to(record.signer, id, deal)
+    :needs_second => is_authorized(record, occasion)
+      and not cannot_sign(record.signer, deal, occasion)
+      and not is_enough_alone(company, record, occasion)
+    :away => is_away(record.signer, deal, occasion)
+    :stuck => deal.companies.has(record.signer) and cannot_sign(record.signer, deal, occasion)
+  }
+}
+
+spec fn Reason.is_true(self, deal: Deal, occasion: Occasion) -> Bool {
+  match self {
+    :party_away(id) => is_away(id, deal, occasion)
+    :no_signers(id) => deal.companies.get(id) is some(company) and company.signers.is_empty()
+    :record(id, record, obstacle) =>
+      cannot_sign(id, deal, occasion) and obstacle.is_true(id, record, deal, occasion)
+  }
+}
+
+table describe(obstacle: Obstacle) -> Str {
+  :refused(:out_of_scope)  => "has no authority for this document"
+  :refused(:out_of_term)   => "has no authority on the signing date"
+  :refused(:over_limit)    => "has a limit below this document's value"
+  :refused(:value_unknown) => "has a limit, and this document states no value"
+  :loops                   => "is already in this chain, which loops"
+  :needs_second            => "can sign, but a second signer is needed, with a different person"
+  :away                    => "is away on the signing date"
+  :stuck                   => "has nobody to sign for it"
+}
+
+fn Reason.line(self, deal: Deal) -> Text {
+  match self {
+    :party_away(id) => "{deal.name_of(id)} {describe(:away)}"
+    :no_signers(id) => "{deal.name_of(id)} has no recorded signer"
+    :record(id, record, obstacle) =>
+      "{deal.name_of(record.signer)}, {record.title} of {deal.name_of(id)}, {describe(obstacle)}"
+  }
+}
+
+// Returns a line for each record in the way.
 pub fn explain(deal: Deal, occasion: Occasion, party: Id, edit dead_ends: DeadEnds) -> List<Text> {
   proved require is_coherent(deal) and dead_ends.are_true(deal, occasion)
+  proved require is_known(party, deal) and cannot_sign(party, deal, occasion)
   claim dead_ends.are_true(deal, occasion)
+  claim not result.is_empty()
 
-  if deal.people.has(party) { return ["{deal.name_of(party)} {away}"] }
+  find_reasons(deal, occasion, party, edit dead_ends).map(reason => reason.line(deal))
+}
+
+data Explanation { reasons: List<Reason> = [], companies_seen: Set<Id> = Set() }
+
+fn find_reasons(
+  deal: Deal,
+  occasion: Occasion,
+  party: Id,
+  edit dead_ends: DeadEnds,
+) -> List<Reason> {
+  proved require is_coherent(deal) and dead_ends.are_true(deal, occasion)
+  proved require is_known(party, deal) and cannot_sign(party, deal, occasion)
+  claim dead_ends.are_true(deal, occasion)
+  claim not result.is_empty() and every reason in result { reason.is_true(deal, occasion) }
+
+  if deal.people.has(party) {
+    prove not is_sound(:person(party), party, deal, occasion)
+    return [:party_away(party)]
+  }
 
   var explanation = Explanation {}
   explanation.add_company(deal, occasion, [party], edit dead_ends)
-  explanation.lines
+  explanation.reasons
 }
 
 // Explains the last company on the path, and then those of its signers that are stuck too.
@@ -35,33 +112,79 @@ fn Explanation.add_company(
   edit dead_ends: DeadEnds,
 ) {
   proved require is_coherent(deal) and dead_ends.are_true(deal, occasion)
+  proved require ends_in_a_hold(path, deal, occasion)
+  proved require every reason in @reasons { reason.is_true(deal, occasion) }
   claim dead_ends.are_true(deal, occasion)
+  claim every reason in @reasons { reason.is_true(deal, occasion) }
+  claim if (old @companies_seen).is_empty() or not (old @reasons).is_empty() {
+    not @reasons.is_empty()
+  }
 
   id = path[path.size - 1]
   if not @companies_seen.add(id) { return }
   company = deal.companies[id]
-  if company.signers.is_empty() { @lines.push("{company.name} has no recorded signer") }
+  if company.signers.is_empty() { @reasons.push(:no_signers(id)) }
 
   var stuck = List<Id>()
   for authority in company.signers {
-    signer = authority.signer
-    reason = if refusal(authority, occasion) is some(refused) {
-      describe(refused)
-    } else if path.has(signer) {
-      "is already in this chain, which loops"
-    } else if find_chain(deal, occasion, signer, edit dead_ends) is not none {
-      "can sign, but a second signer is needed, with a different person"
-    } else if deal.people.has(signer) {
-      away
-    } else {
-      stuck.push(signer)
-      "has nobody to sign for it"
-    }
+    invariant every reason in @reasons { reason.is_true(deal, occasion) }
+    invariant every signer in stuck { ends_in_a_hold(path + [signer], deal, occasion) }
 
-    @lines.push("{deal.name_of(signer)}, {authority.title} of {company.name}, {reason}")
+    obstacle = find_obstacle(deal, occasion, path, authority, edit dead_ends)
+    if obstacle is :stuck { stuck.push(authority.signer) }
+    @reasons.push(:record(id, authority, obstacle))
   }
 
   for signer in stuck {
     @add_company(deal, occasion, path + [signer], edit dead_ends)
+  }
+}
+
+spec fn ends_in_a_hold(path: [Id], deal: Deal, occasion: Occasion) -> Bool {
+  is_trail(path, deal)
+    and path.last() is some(id)
+    and deal.companies.has(id)
+    and cannot_sign(id, deal, occasion)
+}
+
+// `authority` is a record of the last company on the path.
+fn find_obstacle(
+  deal: Deal,
+  occasion: Occasion,
+  path: [Id],
+  authority: Authority,
+  edit dead_ends: DeadEnds,
+) -> Obstacle {
+  proved require is_coherent(deal) and dead_ends.are_true(deal, occasion)
+  proved require ends_in_a_hold(path, deal, occasion)
+  proved require deal.companies[path[path.size - 1]].signers.has(authority)
+  claim dead_ends.are_true(deal, occasion)
+  claim result.is_true(path[path.size - 1], authority, deal, occasion)
+
+  signer = authority.signer
+  if refusal(authority, occasion) is some(refused) { return :refused(refused) }
+  if path.has(signer) { return :loops }
+  if find_chain(deal, occasion, signer, edit dead_ends) is some(chain) {
+    spec id = path[path.size - 1]
+    proof never_through_a_hold(chain, signer, id, deal, occasion)
+    prove not is_sound(:alone(id, Link { authority, chain }), id, deal, occasion)
+    return :needs_second
+  }
+
+  prove not is_sound(:person(signer), signer, deal, occasion)
+  if deal.people.has(signer) { :away } else { :stuck }
+}
+
+proof fn never_through_a_hold(chain: Chain, id: Id, held: Id, deal: Deal, occasion: Occasion) {
+  require is_sound(chain, id, deal, occasion) and cannot_sign(held, deal, occasion)
+  claim not involves(chain, held)
+
+  match chain {
+    :person(_) => {}
+    :alone(_, link) => never_through_a_hold(link.chain, link.authority.signer, held, deal, occasion)
+    :jointly(_, first, second) => {
+      never_through_a_hold(first.chain, first.authority.signer, held, deal, occasion)
+      never_through_a_hold(second.chain, second.authority.signer, held, deal, occasion)
+    }
   }
 }

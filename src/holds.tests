@@ -1,4 +1,4 @@
-import ./deal { Authority, Company, Period }
+import ./deal { Company, Period }
 import ./samples {
   company_ids, company_with, deal_with, director, march, note, run_by, tangled_deal, two_of,
 }
