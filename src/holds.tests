@@ -1,6 +1,9 @@
 import ./deal { Company, Period }
+import ./model { Model }
+import ./pages { all_pages }
 import ./samples {
   company_ids, company_with, deal_with, director, march, note, run_by, tangled_deal, two_of,
+  varied_deals,
 }
 
 fn why_held(party: Id, companies: [(Id, Company)], occasion: Occasion = note()) -> Text {
@@ -60,5 +63,75 @@ test "every hold is traced to a cause" (seed: u64) {
     if find_chain(deal, note(), party, edit dead_ends) is not none { continue }
     lines = explain(deal, note(), party, edit dead_ends)
     expect lines.any(line => not line.ends_with("has nobody to sign for it"))
+  }
+}
+
+// Lists everyone whom the records lead to from `id`, starting with `id` itself.
+fn reached_from(id: Id, deal: Deal) -> List<Id> {
+  var reached: List<Id> = [id], at = 0
+  while at < reached.size {
+    if deal.companies.get(reached[at]) is some(company) {
+      for record in company.signers { reached.push_unique(record.signer) }
+    }
+
+    at += 1
+  }
+
+  reached
+}
+
+// Says whether the model agrees with these words about one of a company's records.
+fn is_so(words: Str, model: Model, id: Id, record: Authority) -> Bool {
+  deal = model.deal
+  signer = record.signer
+  has_value = deal.documents[model.document].value is not none
+  match words {
+    "has no authority for this document" => not model.is_in_scope(record.may_sign)
+    "has no authority on the signing date" => not model.is_in_term(record)
+    "has a limit below this document's value" => has_value and not model.is_within_limit(record)
+    "has a limit, and this document states no value" => not has_value and record.up_to is not none
+    "is already in this chain, which loops" => reached_from(signer, deal).has(id)
+    "can sign, but a second signer is needed, with a different person" => model.is_covered_by(
+      record
+    )
+      and not model.ways(signer, [id]).is_empty()
+      and model.needs_two(deal.companies[id], record)
+    "is away on the signing date" => deal.people.has(signer) and model.is_away(signer)
+    "has nobody to sign for it" => deal.companies.has(signer) and model.ways(signer).is_empty()
+    else => false
+  }
+}
+
+test "a hold has one true line for each record in the way, and no other lines" (seed: u64) {
+  for deal in varied_deals(seed, 3) {
+    for page in all_pages(deal) {
+      :held(lines) = page.status else continue
+      model = Model { deal, document: page.document }
+      if deal.people.get(page.party) is some(person) {
+        expect model.is_away(page.party) and lines == ["{person.name} is away on the signing date"]
+        continue
+      }
+
+      // The party is explained, and so is each company that's said to have nobody to sign for it.
+      var to_explain: List<Id> = [page.party], done = 0, line_count = 0
+      while done < to_explain.size {
+        id = to_explain[done]
+        company = deal.companies[id]
+        if company.signers.is_empty() { expect lines.has("{company.name} has no recorded signer") }
+        for record in company.signers {
+          name = deal.people.get(record.signer)?.name else deal.companies[record.signer].name
+          said = lines.filter_map(
+            line => line.strip_prefix("{name}, {record.title} of {company.name}, ")
+          )
+          expect said.size == 1 and is_so(said[0], model, id, record)
+          if said[0] == "has nobody to sign for it" { to_explain.push_unique(record.signer) }
+        }
+
+        line_count += max(company.signers.size, 1)
+        done += 1
+      }
+
+      expect lines.size == line_count
+    }
   }
 }
