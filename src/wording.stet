@@ -1,8 +1,10 @@
 // The words on a signature page, however the page is printed.
+part wording_proof
+
 import codec
 import sha256
 import ./chain { Chain, Link, hands }
-import ./deal { Deal, Id }
+import ./deal { Deal, Id, Phrase }
 import ./pages { Page }
 
 pub data Wording {
@@ -18,17 +20,100 @@ pub data SignatureLine { person: Id, words: List<Text> }
 
 pub fn SignatureLine.is_for_company(self) -> Bool { @words.size > 1 }
 
+spec fn recorded_name(id: Id, deal: Deal) -> [u8] {
+  if deal.people.get(id) is some(person) { return person.name.bytes }
+  if deal.companies.get(id) is some(company) { company.name.bytes } else { [] }
+}
+
+spec fn recorded_description(id: Id, deal: Deal) -> Phrase? {
+  if deal.people.get(id) is some(person) { return person.description }
+  deal.companies.get(id)?.description
+}
+
+spec fn as_a_series(items: [Text]) -> [u8] {
+  last = items.last() else return []
+  if items.size == 1 { last.bytes } else { items[..items.size - 1].join(", ") + " and " + last }
+}
+
+spec fn heading_phrases(page: Page, deal: Deal) -> [[u8]] {
+  name = recorded_name(page.party, deal)
+  roles = "as ".bytes + as_a_series(page.roles)
+  match recorded_description(page.party, deal) {
+    some(description) => [name, description.bytes, roles]
+    none => [name, roles]
+  }
+}
+
+// What one link adds under a line: its title, and the company in which that title is held.
+spec fn capacity(link: Link, company: Id, party: Id, deal: Deal) -> [u8] {
+  lead = if link.chain is :person(_) { "as ".bytes } else { "acting as ".bytes }
+  phrase = lead + link.authority.title + " of " + recorded_name(company, deal)
+  if company != party and recorded_description(company, deal) is some(description) {
+    phrase + ", " + description
+  } else {
+    phrase
+  }
+}
+
+// Lists the phrases under each line: the person's name, and then a capacity for each link from
+// that person up to the top of the chain.
+spec fn line_phrases(chain: Chain, party: Id, deal: Deal) -> [[[u8]]] {
+  match chain {
+    :person(person) => [[recorded_name(person, deal)]]
+    :alone(company, link) =>
+      each_with(line_phrases(link.chain, party, deal), capacity(link, company, party, deal))
+    :jointly(company, first, second) => each_with(
+      line_phrases(first.chain, party, deal),
+      capacity(first, company, party, deal),
+    ) + each_with(line_phrases(second.chain, party, deal), capacity(second, company, party, deal))
+  }
+}
+
+spec fn each_with(lines: [[[u8]]], phrase: [u8]) -> [[[u8]]] {
+  lines.map(phrases => phrases + [phrase])
+}
+
+// The words are exactly these phrases, in order, with a comma after all but the last.
+spec fn spells(words: [Text], phrases: [[u8]]) -> Bool {
+  words.size == phrases.size and every at in 0..words.size {
+    words[at] == if at == words.size - 1 { phrases[at] } else { phrases[at] + "," }
+  }
+}
+
+spec fn all_spell(lines: [SignatureLine], phrases: [[[u8]]], ending: [Text]) -> Bool {
+  lines.size == phrases.size and every at in 0..lines.size {
+    spells(lines[at].words, phrases[at] + ending.map(text => text.bytes))
+  }
+}
+
+// The wording is that of this page, which is ready.
+pub spec fn Wording.is_for(self, page: Page, deal: Deal) -> Bool {
+  page.status is :ready(chain)
+    and spells(@heading, heading_phrases(page, deal))
+    and @lines.map(line => line.person) == hands(chain)
+    and all_spell(@lines, line_phrases(chain, page.party, deal), [])
+    and deal.documents.get(page.document) is some(document)
+    and @footer == "[Signature Page to ".bytes + document.title + "]"
+    and @reference.starts_with(page.document + "/" + page.party + "/")
+}
+
 // Returns none for a page that's held up.
 pub fn word_page(deal: Deal, page: Page) -> Wording? {
   claim (result is none) == page.is_held()
-  claim if result is some(wording) and page.status is :ready(chain) {
-    wording.lines.map(line => line.person) == hands(chain)
+  claim if result is some(wording) { wording.is_for(page, deal) }
+
+  // However the roles are joined, none of them is left out.
+  claim if result is some(wording) {
+    every role in page.roles { wording.heading[wording.heading.size - 1].contains(role) }
   }
 
   :ready(chain) = page.status else return none
   var heading: List<Text> = [deal.name_of(page.party)]
   if deal.description_of(page.party) is some(description) { heading.push(description) }
   heading.push("as {series(page.roles)}")
+  prove every role in page.roles { ("as ".bytes + as_a_series(page.roles)).contains(role) } by {
+    still_contains("as ".bytes, as_a_series(page.roles), role.bytes)
+  }
 
   lines = signature_lines(deal, page.party, chain, [])
   footer = "[Signature Page to {deal.documents[page.document].title}]"
@@ -39,6 +124,7 @@ pub fn word_page(deal: Deal, page: Page) -> Wording? {
 // `capacities` lead from the top of this chain up to the party.
 fn signature_lines(deal: Deal, party: Id, chain: Chain, capacities: [Text]) -> List<SignatureLine> {
   claim result.map(line => line.person) == hands(chain)
+  claim all_spell(result, line_phrases(chain, party, deal), capacities)
 
   match chain {
     :person(person) => [
@@ -58,6 +144,11 @@ fn lines_through(
   capacities: [Text],
 ) -> List<SignatureLine> {
   claim result.map(line => line.person) == hands(link.chain)
+  claim all_spell(
+    result,
+    each_with(line_phrases(link.chain, party, deal), capacity(link, company, party, deal)),
+    capacities,
+  )
 
   // The heading has described the party already.
   name = if company == party { Text(deal.name_of(company)) } else { full_name(deal, company) }
@@ -80,6 +171,8 @@ pub fn full_name(deal: Deal, id: Id) -> Text {
 
 // Ends every phrase but the last with a comma.
 fn with_commas(phrases: [Text]) -> List<Text> {
+  claim spells(result, phrases.map(text => text.bytes))
+
   List.filled_by(phrases.size, at => if at + 1 < phrases.size {
     "{phrases[at]},"
   } else {
@@ -89,7 +182,11 @@ fn with_commas(phrases: [Text]) -> List<Text> {
 
 // Joins items as in "Lender, Agent and Arranger".
 pub fn series(items: [Text]) -> Text {
+  claim result == as_a_series(items)
+  claim every item in items { result.contains(item) }
+
   last = items.last() else return ""
   others = items[..items.size - 1]
+  proof series_has_each(items)
   if others.is_empty() { last } else { "{others.join(", ")} and {last}" }
 }
