@@ -1,6 +1,6 @@
 // Makes the signature pages. Each has one block, which is for one party to one document.
 import ./authority { Occasion }
-import ./chain { Chain, cannot_sign, is_sound }
+import ./chain { Chain, cannot_sign, each_line_has_its_own_person, hands, is_sound }
 import ./deal { Deal, Id, Party, Phrase, is_coherent }
 import ./holds
 import ./search { DeadEnds, find_chain }
@@ -33,6 +33,21 @@ spec fn is_right_status(page: Page, deal: Deal, occasion: Occasion) -> Bool {
   match page.status {
     :ready(chain) => is_sound(chain, page.party, deal, occasion)
     :held(_) => cannot_sign(page.party, deal, occasion)
+  }
+}
+
+pub proof fn nobody_signs_twice(page: Page, deal: Deal) {
+  require is_right(page, deal)
+  claim if page.status is :ready(chain) {
+    every i in 0..hands(chain).size {
+      every j in 0..i { hands(chain)[i] != hands(chain)[j] }
+    }
+  }
+
+  if page.status is :ready(chain) {
+    document = deal.documents[page.document]
+    occasion = Occasion { document_id: page.document, document, date: deal.signing_date }
+    each_line_has_its_own_person(chain, page.party, deal, occasion)
   }
 }
 

@@ -1,8 +1,8 @@
 // The packets and the checklist, as HTML files that print one signature page to a sheet.
 import markup
 import ./deal { Deal, Id }
-import ./packets { Packets }
-import ./pages { Page }
+import ./packets { Packets, Sheet, is_collation, sheets_for }
+import ./pages { Page, is_right }
 import ./plain_text
 import ./wording { SignatureLine, Wording, full_name, series, word_page }
 
@@ -12,11 +12,13 @@ const style: Html = embed "style.html"
 
 // Returns the checklist, and then a file for each packet.
 pub fn all_files(deal: Deal, pages: [Page], packets: Packets) -> List<File> {
+  proved require is_collation(packets, pages) and every page in pages { is_right(page, deal) }
+
   var files: List<File> = [
     File { name: "checklist.html", contents: checklist(deal, pages, packets) },
   ]
-  for person, positions in packets {
-    files.push(File { name: file_name(person), contents: packet(deal, person, pages, positions) })
+  for person, _ in packets {
+    files.push(File { name: file_name(person), contents: packet(deal, person, pages, packets) })
   }
 
   files
@@ -42,16 +44,20 @@ fn ready_wording(deal: Deal, page: Page) -> Wording {
   word_page(deal, page) else panic("a page that someone signs isn't held up")
 }
 
-fn packet(deal: Deal, person: Id, pages: [Page], positions: [Size]) -> Text {
+fn packet(deal: Deal, person: Id, pages: [Page], packets: Packets) -> Text {
+  proved require is_collation(packets, pages) and packets.has(person)
+  proved require every page in pages { is_right(page, deal) }
+
+  positions = packets[person]
   var rows = List<Html>(), sheets = List<Html>()
-  for index, at in positions {
-    page = pages[at]
+  for index, sheet in sheets_for(person, deal, pages, packets) {
+    page = pages[positions[index]]
     rows.push("""
-      <tr><td>{index + 1}</td><td>{deal.documents[page.document].title}</td><td>{party_in_roles(deal, page)}</td></tr>
+      <tr><td>{sheet.number}</td><td>{deal.documents[page.document].title}</td><td>{party_in_roles(deal, page)}</td></tr>
 
       """)
-    place = "Packet for {deal.name_of(person)}, page {index + 1} of {positions.size}"
-    sheets.push(signature_page(ready_wording(deal, page), person, place))
+    place = "Packet for {deal.name_of(person)}, page {sheet.number} of {positions.size}"
+    sheets.push(signature_page(sheet, place))
   }
 
   html_file(
@@ -76,11 +82,14 @@ fn party_in_roles(deal: Deal, page: Page) -> Text {
   "{deal.name_of(page.party)}, as {series(page.roles)}"
 }
 
-fn signature_page(wording: Wording, signer: Id, place: Str) -> Html {
+fn signature_page(sheet: Sheet, place: Str) -> Html {
+  proved require sheet.has_one_line_to_sign()
+
+  wording = sheet.wording
   var heading: List<Html> = ["<b>{wording.heading[0]}</b>"]
   for phrase in wording.heading[1..] { heading.push("<br>{phrase}") }
 
-  lines = wording.lines.map(line => signature_line(line, signer))
+  lines = signature_lines(sheet)
   """
     <section>
     <div class="block">
@@ -92,7 +101,28 @@ fn signature_page(wording: Wording, signer: Id, place: Str) -> Html {
     """
 }
 
+spec fn is_marked(line: Html) -> Bool {
+  line.text().starts_with(`<div class="signature"><div class="flag">Sign here`)
+}
+
+fn signature_lines(sheet: Sheet) -> List<Html> {
+  proved require sheet.has_one_line_to_sign()
+  claim result.size == sheet.wording.lines.size
+  claim every at, line in sheet.wording.lines {
+    is_marked(result[at]) == (line.person == sheet.signer)
+  }
+
+  // Nobody is left to guess where to sign, or asked to sign twice.
+  claim any own in 0..result.size {
+    every at in 0..result.size { is_marked(result[at]) == (at == own) }
+  }
+
+  sheet.wording.lines.map(line => signature_line(line, sheet.signer))
+}
+
 fn signature_line(line: SignatureLine, signer: Id) -> Html {
+  claim is_marked(result) == (line.person == signer)
+
   flag: Html = if line.person == signer { `<div class="flag">Sign here ►</div>` } else { "" }
   rule: Html = if line.is_for_company() {
     `<div class="line company">By:<span></span></div>`
@@ -105,10 +135,14 @@ fn signature_line(line: SignatureLine, signer: Id) -> Html {
     nested = "<div class=\"nested\">{capacity}{nested}</div>"
   }
 
-  """
+  html: Html = """
     <div class="signature">{flag}{rule}<div>{line.words[0]}{nested}</div></div>
 
     """
+
+  // An unmarked line differs from a marked one at the first letter of its first inner class.
+  prove line.person == signer or html.text()[`<div class="signature"><div class="`.size] == 'l'
+  html
 }
 
 fn checklist(deal: Deal, pages: [Page], packets: Packets) -> Text {
