@@ -1,10 +1,11 @@
 // The packets and the checklist, as HTML files that print one signature page to a sheet.
 import markup
+import ./checklist { Item, all_items }
 import ./deal { Deal, Id }
 import ./packets { Packets, Sheet, is_collation, sheets_for }
 import ./pages { Page, is_right }
 import ./plain_text
-import ./wording { SignatureLine, Wording, full_name, series, word_page }
+import ./wording { SignatureLine, full_name, series }
 
 pub data File { name: Text, contents: Text }
 
@@ -15,10 +16,13 @@ pub fn all_files(deal: Deal, pages: [Page], packets: Packets) -> List<File> {
   proved require is_collation(packets, pages) and every page in pages { is_right(page, deal) }
 
   var files: List<File> = [
-    File { name: "checklist.html", contents: checklist(deal, pages, packets) },
+    File { name: "checklist.html", contents: checklist_file(deal, pages, packets) },
   ]
   for person, _ in packets {
-    files.push(File { name: file_name(person), contents: packet(deal, person, pages, packets) })
+    files.push(File {
+      name: file_name(person),
+      contents: packet_file(deal, person, pages, packets),
+    })
   }
 
   files
@@ -40,11 +44,7 @@ fn html_file(title: Str, body: Html) -> Text {
   html.into_text()
 }
 
-fn ready_wording(deal: Deal, page: Page) -> Wording {
-  word_page(deal, page) else panic("a page that someone signs isn't held up")
-}
-
-fn packet(deal: Deal, person: Id, pages: [Page], packets: Packets) -> Text {
+fn packet_file(deal: Deal, person: Id, pages: [Page], packets: Packets) -> Text {
   proved require is_collation(packets, pages) and packets.has(person)
   proved require every page in pages { is_right(page, deal) }
 
@@ -145,8 +145,10 @@ fn signature_line(line: SignatureLine, signer: Id) -> Html {
   html
 }
 
-fn checklist(deal: Deal, pages: [Page], packets: Packets) -> Text {
-  var packet_rows = List<Html>(), documents = List<Html>(), first = 0
+fn checklist_file(deal: Deal, pages: [Page], packets: Packets) -> Text {
+  proved require is_collation(packets, pages) and every page in pages { is_right(page, deal) }
+
+  var packet_rows = List<Html>(), documents = List<Html>()
   for person, positions in packets {
     packet_rows.push("""
       <tr><td>{full_name(deal, person)}</td><td>{file_name(person)}</td><td>{positions.size}</td><td>☐</td><td>☐</td></tr>
@@ -154,15 +156,11 @@ fn checklist(deal: Deal, pages: [Page], packets: Packets) -> Text {
       """)
   }
 
-  for group in pages.chunks_by(page => page.document) {
-    var rows = List<Html>()
-    for offset, page in group {
-      rows.append(checklist_rows(deal, page, first + offset, packets))
-    }
-
-    first += group.size
+  items = all_items(deal, pages, packets)
+  for group in items.chunks_by(item => pages[item.position].document) {
+    rows = group.flat_map(item => checklist_rows(deal, pages[item.position], item))
     documents.push("""
-      <h2>{deal.documents[group[0].document].title}</h2>
+      <h2>{deal.documents[pages[group[0].position].document].title}</h2>
       <table>
       <thead><tr><th>Party</th><th>Signer</th><th>Packet page</th><th>Ref.</th><th>Attached</th></tr></thead>
       {rows}</table>
@@ -189,7 +187,7 @@ fn checklist(deal: Deal, pages: [Page], packets: Packets) -> Text {
 }
 
 // Returns a row for each copy of the page that has to come back, or one that says why it's held up.
-fn checklist_rows(deal: Deal, page: Page, position: Size, packets: Packets) -> List<Html> {
+fn checklist_rows(deal: Deal, page: Page, item: Item) -> List<Html> {
   party = party_in_roles(deal, page)
   if page.status is :held(reasons) {
     var items = List<Html>()
@@ -202,13 +200,10 @@ fn checklist_rows(deal: Deal, page: Page, position: Size, packets: Packets) -> L
     ]
   }
 
-  wording = ready_wording(deal, page)
   var rows = List<Html>()
-  for line in wording.lines {
-    index =
-      packets[line.person].find(position) else panic("a page is in each of its signers' packets")
+  for row in item.rows {
     rows.push("""
-      <tr><td>{party}</td><td>{full_name(deal, line.person)}</td><td>{index + 1}</td><td>{wording.reference}</td><td>☐</td></tr>
+      <tr><td>{party}</td><td>{full_name(deal, row.signer)}</td><td>{row.sheet_number}</td><td>{row.reference}</td><td>☐</td></tr>
 
       """)
   }
