@@ -85,3 +85,77 @@ pub fn Model.ways(self, id: Id, above: [Id] = []) -> List<Way> {
 fn keep_if_new(edit ways: List<Way>, chain: Chain, people: [Id]) {
   if not ways.any(way => way.people == people) { ways.push(Way { chain, people }) }
 }
+
+// A page as its reader should see it. One that's held up has no lines.
+pub data ModelPage {
+  title: Text,
+  party: Text,
+  roles: Text,
+  heading: List<Text>,
+  lines: List<ModelLine>,
+}
+
+pub data ModelLine { person: Id, words: List<Text> }
+
+pub fn model_pages(deal: Deal) -> List<ModelPage> {
+  var pages = List<ModelPage>()
+  for id, document in deal.documents {
+    for party in Set.of(document.parties.map(entry => entry.party)) {
+      entries = document.parties.filter(entry => entry.party == party)
+      roles = in_words(Set.of(entries.flat_map(entry => entry.roles)).keys())
+      names = name_and_description(party, deal)
+      ways = Model { deal, document: id }.ways(party)
+      pages.push(ModelPage {
+        title: document.title,
+        party: names[0],
+        roles,
+        heading: names.map(name => "{name},") + ["as {roles}"],
+        lines: if ways.first() is some(way) { model_lines(way.chain, party, deal) } else { [] },
+      })
+    }
+  }
+
+  pages
+}
+
+fn model_lines(chain: Chain, party: Id, deal: Deal) -> List<ModelLine> {
+  (company, links): (Id, List<Link>) = match chain {
+    :person(person) => return [ModelLine { person, words: [deal.people[person].name] }]
+    :alone(company, link) => (company, [link])
+    :jointly(company, first, second) => (company, [first, second])
+  }
+
+  names = name_and_description(company, deal)
+  name = if company == party { names[0] } else { names.join(", ") }
+  var lines = List<ModelLine>()
+  for link in links {
+    for below in model_lines(link.chain, party, deal) {
+      var line = below
+      lead = if line.words.size == 1 { "as" } else { "acting as" }
+      line.words[line.words.size - 1].add(",")
+      line.words.push("{lead} {link.authority.title} of {name}")
+      lines.push(line)
+    }
+  }
+
+  lines
+}
+
+pub fn name_and_description(id: Id, deal: Deal) -> List<Text> {
+  (name, description) = match deal.people.get(id) {
+    some(person) => (person.name, person.description)
+    none => (deal.companies[id].name, deal.companies[id].description)
+  }
+
+  if description is some(words) { [name, words] } else { [name] }
+}
+
+pub fn in_words(items: [Text]) -> Text {
+  var text = ""
+  for at, item in items {
+    text.add(if at == 0 { "" } else if at == items.size - 1 { " and " } else { ", " })
+    text.add(item)
+  }
+
+  text
+}

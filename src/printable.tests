@@ -1,7 +1,9 @@
 import ./deal { Document, Party }
+import ./model { model_pages, name_and_description }
 import ./packets { collate }
 import ./pages { all_pages }
-import ./samples { company_ids, deal_with, note, run_by, tangled_deal, two_of }
+import ./samples { company_ids, deal_with, note, run_by, tangled_deal, two_of, varied_deals }
+import ./wording { word_page }
 
 fn files_for(deal: Deal) -> Map<Text, Text> {
   pages = all_pages(deal)
@@ -72,4 +74,81 @@ test "the checklist leads every page of every packet back to its document" (seed
 
   expect listed.sorted() == sent.sorted()
   expect Set.of(listed.map(entry => entry[3])).size + files["checklist.html"].count("HELD UP") == 14
+}
+
+// Returns the pieces of text that a browser would show.
+fn visible(html: Str) -> List<Text> {
+  between("{html}<", ">", "<")
+    .map(piece => Text(piece.trim()))
+    .filter(piece => not piece.is_empty())
+}
+
+// Returns each row of the tables' bodies.
+fn table_rows(html: Str) -> List<List<Text>> {
+  between(html, "\n<tr", "</tr>").map(row => visible(row))
+}
+
+test "each packet reads as the model says, and marks only its signer's lines" (seed: u64) {
+  deal = varied_deals(seed, 1)[0]
+  files = files_for(deal)
+  pages = all_pages(deal)
+  expected = model_pages(deal)
+  for id, person in deal.people {
+    count = expected.count(page => page.lines.any(line => line.person == id))
+    expect files.has("packet-{id}.html") == (count > 0)
+    html = files.get("packet-{id}.html") else continue
+
+    var cover = List<List<Text>>(), sheets = List<List<Text>>()
+    for at, page in expected {
+      if not page.lines.any(line => line.person == id) { continue }
+      var sheet = page.heading
+      for line in page.lines {
+        if line.person == id { sheet.push("Sign here ►") }
+        if line.words.size > 1 { sheet.push("By:") }
+        sheet.extend(line.words)
+      }
+
+      number = sheets.size + 1
+      sheet.push("[Signature Page to {page.title}]")
+      sheet.push("Ref. {word_page(deal, pages[at])?.reference else ""}")
+      sheet.push("Packet for {person.name}, page {number} of {count}")
+      sheets.push(sheet)
+      cover.push(["{number}", page.title, "{page.party}, as {page.roles}"])
+    }
+
+    expect between(html, "<h1>", "</h1>")
+      == ["Signature packet for {name_and_description(id, deal).join(", ")}"]
+    expect html.contains("This packet has {count} signature page")
+    expect table_rows(html) == cover
+    expect between(html, "<section", "</section>")[1..].map(section => visible(section)) == sheets
+  }
+}
+
+test "the checklist reads as the model says" (seed: u64) {
+  deal = varied_deals(seed, 1)[0]
+  pages = all_pages(deal)
+  var sent = Map<Id, Int>(), documents = Map<Text, List<List<Text>>>()
+  for at, page in model_pages(deal) {
+    edit rows = documents.get_or_insert(page.title, [])
+    party = "{page.party}, as {page.roles}"
+    if pages[at].status is :held(reasons) {
+      rows.push([party, "HELD UP"] + reasons.map(reason => "{reason.replace("'", "&#39;")}."))
+    }
+
+    for line in page.lines {
+      sent.increment(line.person)
+      signer = name_and_description(line.person, deal).join(", ")
+      reference = word_page(deal, pages[at])?.reference else ""
+      rows.push([party, signer, "{sent[line.person]}", reference, "☐"])
+    }
+  }
+
+  sections = files_for(deal)["checklist.html"].split_text("<h2>").list()
+  expect table_rows(sections[1]) == sent.map((id, count) => {
+    signer = name_and_description(id, deal).join(", ")
+    List<Text>() + [signer, "packet-{id}.html", "{count}", "☐", "☐"]
+  })
+
+  expect sections[2..].map(section => Text(section.cut_text("</h2>").0)) == documents.keys()
+  expect sections[2..].map(section => table_rows(section)) == documents.values()
 }

@@ -42,10 +42,14 @@ test "a reference changes with its own page's words, and not with other records"
   deal.people["bob"].name = "Robert"
   expect first_page(deal).reference == before
 
-  match each(0..4) {
+  match each(0..8) {
     0 => deal.companies["a"].signers.reverse()
     1 => deal.companies["a"].signers[0].title = "President"
     2 => deal.documents["note"].parties[0].roles.push("Pledgor")
+    3 => deal.companies["a"].name = "Ash LLC"
+    4 => deal.companies["a"].description = "an Ohio company"
+    5 => deal.people["ann"].name = "Anne"
+    6 => deal.name = "Project Oak"
     else => deal.documents["note"].title = "Amended Note"
   }
 

@@ -1,0 +1,54 @@
+import ./model { in_words, model_pages }
+import ./pages { all_pages }
+import ./samples { varied_deals }
+
+fn filled_lines(text: Str) -> List<Text> {
+  text.lines().filter(line => not line.is_empty()).map(line => Text(line))
+}
+
+test "the overview names the signers that the model does" (seed: u64) {
+  deal = varied_deals(seed, 1)[0]
+  pages = model_pages(deal)
+  var expected: List<Text> = ["Project Elm, to be signed on 2027-03-15"]
+  for page in pages {
+    expected.push_unique(page.title)
+    signers = in_words(page.lines.map(line => Text(deal.people[line.person].name)))
+    expected.push(
+      "  {page.party}, as {page.roles}: {if page.lines.is_empty() { "HELD UP" } else { signers }}"
+    )
+  }
+
+  held = pages.count(page => page.lines.is_empty())
+  expected.push("30 pages: {30 - held} ready, {held} held up.")
+
+  // holds.tests checks the reasons, which are the bullets.
+  printed = overview(deal, all_pages(deal))
+  expect filled_lines(printed).filter(line => not line.starts_with("    - ")) == expected
+}
+
+test "the pages read as the model says" (seed: u64) {
+  deal = varied_deals(seed, 1)[0]
+  printed = signature_pages(deal, all_pages(deal))
+  texts = printed.split_text("=".repeat(72)).list()
+  expect texts.size == 30
+  for at, page in model_pages(deal) {
+    lines = filled_lines(texts[at])
+    if page.lines.is_empty() {
+      expect lines == ["HELD UP: the page for {page.party} to {page.title}"]
+      continue
+    }
+
+    var expected = copy page.heading
+    for line in page.lines {
+      var indent = if line.words.size > 1 { 4 } else { 0 }
+      expected.push("By: "[..indent] + "_".repeat(36))
+      for words in line.words {
+        expected.push(" ".repeat(indent) + words)
+        indent += 2
+      }
+    }
+
+    expected.push("[Signature Page to {page.title}]")
+    expect lines[..lines.size - 1] == expected and lines[lines.size - 1].starts_with("Ref. ")
+  }
+}
