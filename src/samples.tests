@@ -173,3 +173,21 @@ pub fn varied_deals(seed: u64, count: Size = 10) -> List<Deal> {
   for _ in 0..count { deals.push(varied_deal(edit rng)) }
   deals
 }
+
+// A deal in which "a" needs both "b" and "c", which compete for six people through the companies
+// below them. Both sides often have to give way, which is rare in a varied deal.
+pub fn crowded_deal(edit rng: random.Rng) -> Deal {
+  people: List<Id> = ["ann", "bob", "cy", "dee", "eve", "fay"]
+  var below = copy people, companies: List<(Id, Company)> = [("a", two_of(["b", "c"]))]
+  for id in List<Id>() + ["g", "f", "e", "d", "c", "b"] {
+    rng.shuffle(edit below)
+    var company = run_by(below[..2 + rng.below(3)])
+    for edit record in company.signers { record.jointly = rng.below(4) > 0 }
+    companies.push((id, company))
+    below.push(id)
+  }
+
+  var deal = deal_with(companies)
+  for id in people { deal.people[id] = Person { name: id } }
+  deal
+}

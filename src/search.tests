@@ -1,5 +1,7 @@
+import random
+import ./model { Model }
 import ./samples {
-  company_ids, company_with, deal_with, director, note, run_by, tangled_deal, two_of,
+  company_ids, company_with, crowded_deal, deal_with, director, note, run_by, tangled_deal, two_of,
 }
 
 fn sketch(chain: Chain) -> Text {
@@ -148,4 +150,16 @@ test "a signer that gave way goes back to its first choice if the other side no 
     ("d", two_of(["ann", "bob"])),
   ]
   expect signing("a", companies) == "a > (b > cy + c > ann)"
+}
+
+test "where people are contested, each side still signs in the way that the model prefers" (
+  seed: u64,
+) {
+  var rng = random.new(seed)
+  for _ in 0..10 {
+    deal = crowded_deal(edit rng)
+    var dead_ends = DeadEnds.new()
+    preferred = Model { deal, document: "note" }.ways("a").first().map(way => sketch(way.chain))
+    expect find_chain(deal, note(), "a", edit dead_ends).map(chain => sketch(chain)) == preferred
+  }
 }
