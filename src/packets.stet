@@ -102,9 +102,4 @@ proof fn each_signer_has_one_line(sheet: Sheet, page: Page, deal: Deal) {
   claim sheet.has_one_line_to_sign()
 
   nobody_signs_twice(page, deal)
-  if page.status is :ready(chain) and hands(chain).find(sheet.signer) is some(own) {
-    lines = sheet.wording.lines
-    prove every at in 0..lines.size { lines[at].person == hands(chain)[at] }
-    prove every at in 0..lines.size { (lines[at].person == sheet.signer) == (at == own) }
-  }
 }

@@ -76,21 +76,11 @@ spec fn Search.is_below(self, above: Search, id: Id) -> Bool {
 proof fn hopeless_without_more(search: Search, id: Id, barred: [Id], more: [Id]) {
   require search.is_hopeless(id, barred) and is_among(barred, more)
   claim search.is_hopeless(id, more)
-
-  prove every chain: Chain { not search.fits(chain, id, more) } by {
-    prove not search.fits(chain, id, barred)
-  }
 }
 
 proof fn trust_goes_down(search: Search, below: Search, id: Id, dead_ends: DeadEnds) {
   require below.is_below(search, id) and search.can_trust(dead_ends)
   claim below.can_trust(dead_ends)
-
-  prove every attempt in dead_ends.searches { below.is_hopeless(attempt.0, attempt.1) } by {
-    prove every chain: Chain { not below.fits(chain, attempt.0, attempt.1) } by {
-      prove not search.fits(chain, attempt.0, attempt.1)
-    }
-  }
 }
 
 proof fn no_signer_is_no_way(search: Search, below: Search, id: Id, barred: [Id]) {
@@ -145,11 +135,9 @@ proof fn trust_comes_back(
 
   prove every attempt in after.searches { search.is_hopeless(attempt.0, attempt.1) } by {
     if not before.searches.has(attempt) {
-      hopeless_without_more(search, id, barred, attempt.1)
       prove every chain: Chain { not search.fits(chain, attempt.0, attempt.1) } by {
         if search.fits(chain, attempt.0, attempt.1) {
           avoids_the_hopeless(search, id, attempt.1, chain, attempt.0)
-          prove below.fits(chain, attempt.0, attempt.1)
         }
       }
     }
@@ -170,15 +158,4 @@ proof fn one_side_gives_way(
   require search.is_hopeless(first, first_barred + [person])
     or search.always_clash(first, first_barred + [person], second, second_barred)
   claim search.always_clash(first, first_barred, second, second_barred)
-
-  prove every left: Chain {
-    every right: Chain {
-      if search.fits(left, first, first_barred)
-          and search.fits(right, second, second_barred)
-          and share_nobody(left, right) {
-        search.fits(left, first, first_barred + [person])
-          or search.fits(right, second, second_barred + [person])
-      }
-    }
-  }
 }

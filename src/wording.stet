@@ -1,6 +1,4 @@
 // The words on a signature page, however the page is printed.
-part wording_proof
-
 import codec
 import sha256
 import ./chain { Chain, Link, hands }
@@ -111,9 +109,6 @@ pub fn word_page(deal: Deal, page: Page) -> Wording? {
   var heading: List<Text> = [deal.name_of(page.party)]
   if deal.description_of(page.party) is some(description) { heading.push(description) }
   heading.push("as {series(page.roles)}")
-  prove every role in page.roles { ("as ".bytes + as_a_series(page.roles)).contains(role) } by {
-    still_contains("as ".bytes, as_a_series(page.roles), role.bytes)
-  }
 
   lines = signature_lines(deal, page.party, chain, [])
   footer = "[Signature Page to {deal.documents[page.document].title}]"
@@ -187,6 +182,6 @@ pub fn series(items: [Text]) -> Text {
 
   last = items.last() else return ""
   others = items[..items.size - 1]
-  proof series_has_each(items)
+  prove appears_at(as_a_series(items), last.bytes, as_a_series(items).size - last.size)
   if others.is_empty() { last } else { "{others.join(", ")} and {last}" }
 }
