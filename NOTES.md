@@ -16,7 +16,10 @@
 4. A chain that loops or ends without a person holds up its page, and nobody is sent that page.
 5. A page isn't held up if the records allow some way to sign it.
 6. Each signer gets one packet, with all the pages that they sign and no others, and the checklist
-   accounts for every one of those pages.
+   accounts for every one of those pages. On each page, only the signer's own line is marked.
+7. The words under a line give each title and company of that person's chain, in order.
+8. Every reason that's given for a hold is true.
+9. Every id in a deal refers to something, and to one thing only.
 
 ## Other rules
 - Names count as the same if they differ only in case, spaces, commas, periods and invisible
@@ -29,5 +32,7 @@
 - The list of signers is in order of preference, and is read only until it gives a way to sign. So a
   signer who may sign alone is used alone, even if one joint signer is listed before them. But if two
   who are listed before them can sign together, that pair is used.
+- In the reasons for a hold, a company "has nobody to sign for it" whenever it can't sign, even if it
+  has one of the two signers that it needs. The lines for its own records say which.
 - People who are parties sign for themselves. Nobody can sign for them while they're away.
 - Pages follow the order of the documents and their parties. A role that's repeated is named once.

@@ -58,22 +58,42 @@ optional, and an unknown field is refused.
 
 ## What's proved
 
-For any deal that has been read:
+These hold for any deal, on every run that finishes.
 
-- Each party to a document gets exactly one page, which has all of its roles there and no others.
-- On a page that's ready, every link of the chain is one of that company's own records, and covers the
-  document's kind or id, its value and the signing date. The chain doesn't loop, and ends in people
-  who aren't away.
-- Wherever the records ask for two signatures, two different signers give them, and nobody gets two
-  lines of one block. The page has one line for each of those people.
-- Each signer's packet has every page that they sign, once, and no other page.
+- **Ids.** A deal is accepted only if every id in it refers to something, and to one thing only, and
+  no period ends before it begins. Nothing else is refused, apart from what the JSON reader rejects
+  and namesakes.
+- **Pages.** Each party to a document gets exactly one page, which has all of its roles there and no
+  others.
+- **Authority.** On a page that's ready, every link of the chain is one of that company's own records,
+  and covers the document's kind or id, its value and the signing date. The chain doesn't loop, and
+  ends in people who aren't away.
+- **Two signatures.** Wherever the records ask for two, two different signers give them, and nobody
+  gets two lines of one block. The page has one line for each of those people.
+- **Holds.** A page is held up only if the records give no way at all to sign it. At least one reason
+  is found for each hold, and every reason that's found is true.
+- **Wording.** The heading has the party's name, its description and all of its roles. The words under
+  each line are that person's name, and then each title and company of their own chain, in order, up
+  to the party. The footer names the document.
+- **Packets.** Each signer's packet has every page that they sign, once, and no other page. Its sheets
+  are numbered from 1, and on each sheet exactly one line is marked "Sign here", which is theirs.
+- **The checklist.** It has exactly one row for each sheet that's sent out, and no other row to tick.
+  The row belongs to that sheet's page, and has its signer, its number and its reference.
+
+The proofs begin after the JSON is decoded. They end at the words of a page, the sheets of a packet,
+the rows of the checklist and the HTML that marks a line. Putting those into files is only tested.
 
 ## What's only tested
 
-- That a page is held up only if there's no way to sign it. The search is compared with a model that
-  tries every possibility, on small deals that are tangled at random.
-- Reading the deal file, the order in which signers are preferred, and the reasons given for a hold.
-- The words that are printed, the HTML files, and that the checklist matches the packets.
+- The order in which signers are preferred. The chosen chain is compared with that of a model that
+  tries every possibility, on small random deals with several documents and every kind of rule.
+- The sentence that states each reason for a hold, and that no record in the way is left out.
+- The layout of the HTML files and of what `check` and `show` print, and which packet goes in which
+  file. They are read back and compared with the model. No test shows them in a browser.
+- Decoding the JSON, finding namesakes, the messages for mistakes, and the exit codes.
+- That a page's reference changes with its wording. It ends in a 32-bit hash, so two wordings could
+  share one by rare chance.
+- That the search finishes, and that the program doesn't crash.
 - That the folder is whole or missing after a crash, a failing disk or two builds at once.
 
 Building 30,000 pages takes about two seconds. The search never gives up, so it can be very slow on a
