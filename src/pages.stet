@@ -86,7 +86,16 @@ fn document_pages(deal: Deal, id: Id) -> List<Page> {
   document = deal.documents[id]
   occasion = Occasion { document_id: id, document, date: deal.signing_date }
   var pages = List<Page>(), dead_ends = DeadEnds.new()
-  for party, roles in roles_by_party(document.parties) {
+  by_party = roles_by_party(document.parties)
+  for party, roles in by_party {
+    // The prover can find these itself, but only by a long search.
+    invariant dead_ends.are_true(deal, occasion)
+    invariant every page in pages {
+      page.document == id and is_right(page, deal) and not _rest.has(page.party)
+    }
+
+    invariant every done, _ in by_party { _rest.has(done) or page_count(pages, id, done) == 1 }
+
     status: Status = match find_chain(deal, occasion, party, edit dead_ends) {
       some(chain) => :ready(chain)
       none => :held(holds.explain(deal, occasion, party, edit dead_ends))
