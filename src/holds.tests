@@ -56,6 +56,14 @@ test "two signatures that lead to the same person" {
     """
 }
 
+test "a company that has one of its two signers isn't said to have nobody" {
+  expect why_held("a", [("a", run_by(["b"])), ("b", two_of(["ann", "zoe"]))]) == """
+    B LLC, Director of A LLC, has no way to sign
+    Ann, Director of B LLC, can sign, but a second signer is needed, with a different person
+    Zoe, Director of B LLC, is away on the signing date
+    """
+}
+
 test "every hold is traced to a cause" (seed: u64) {
   deal = tangled_deal(seed)
   var dead_ends = DeadEnds.new()
