@@ -88,7 +88,8 @@ fn reached_from(id: Id, deal: Deal) -> List<Id> {
   reached
 }
 
-// Says whether the model agrees with these words about one of a company's records.
+// Says whether these words about one of a company's records are true. Each sentence is taken at its
+// word, as a reader would take it, and not as the obstacle that it was written for.
 fn is_so(words: Str, model: Model, id: Id, record: Authority) -> Bool {
   deal = model.deal
   signer = record.signer
@@ -105,7 +106,11 @@ fn is_so(words: Str, model: Model, id: Id, record: Authority) -> Bool {
       and not model.ways(signer, [id]).is_empty()
       and model.needs_two(deal.companies[id], record)
     "is away on the signing date" => deal.people.has(signer) and model.is_away(signer)
-    "has nobody to sign for it" => deal.companies.has(signer) and model.ways(signer).is_empty()
+    "has nobody to sign for it" => deal.companies.get(signer) is some(company)
+      and company.signers.all(
+        own => not model.is_covered_by(own) or model.ways(own.signer).is_empty()
+      )
+    "has no way to sign" => deal.companies.has(signer) and model.ways(signer).is_empty()
     else => false
   }
 }
