@@ -32,7 +32,5 @@
 - The list of signers is in order of preference, and is read only until it gives a way to sign. So a
   signer who may sign alone is used alone, even if one joint signer is listed before them. But if two
   who are listed before them can sign together, that pair is used.
-- In the reasons for a hold, a company "has nobody to sign for it" whenever it can't sign, even if it
-  has one of the two signers that it needs. The lines for its own records say which.
 - People who are parties sign for themselves. Nobody can sign for them while they're away.
 - Pages follow the order of the documents and their parties. A role that's repeated is named once.

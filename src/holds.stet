@@ -58,7 +58,7 @@ table describe(obstacle: Obstacle) -> Str {
   :loops                   => "is already in this chain, which loops"
   :needs_second            => "can sign, but a second signer is needed, with a different person"
   :away                    => "is away on the signing date"
-  :stuck                   => "has nobody to sign for it"
+  :stuck                   => "has no way to sign"
 }
 
 fn Reason.line(self, deal: Deal) -> Text {

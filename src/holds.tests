@@ -35,16 +35,16 @@ test "each record says what it lacks" {
 
 test "a loop is followed to where it closes" {
   expect why_held("a", [("a", run_by(["b"])), ("b", run_by(["a"]))]) == """
-    B LLC, Director of A LLC, has nobody to sign for it
+    B LLC, Director of A LLC, has no way to sign
     A LLC, Director of B LLC, is already in this chain, which loops
     """
 }
 
 test "a dead end that's reached twice is explained once, and isn't called a loop" {
   expect why_held("a", [("a", run_by(["b", "c"])), ("b", run_by(["c"])), ("c", run_by([]))]) == """
-    B LLC, Director of A LLC, has nobody to sign for it
-    C LLC, Director of A LLC, has nobody to sign for it
-    C LLC, Director of B LLC, has nobody to sign for it
+    B LLC, Director of A LLC, has no way to sign
+    C LLC, Director of A LLC, has no way to sign
+    C LLC, Director of B LLC, has no way to sign
     C LLC has no recorded signer
     """
 }
@@ -70,7 +70,7 @@ test "every hold is traced to a cause" (seed: u64) {
   for party in company_ids {
     if find_chain(deal, note(), party, edit dead_ends) is not none { continue }
     lines = explain(deal, note(), party, edit dead_ends)
-    expect lines.any(line => not line.ends_with("has nobody to sign for it"))
+    expect lines.any(line => not line.ends_with("has no way to sign"))
   }
 }
 
@@ -106,10 +106,6 @@ fn is_so(words: Str, model: Model, id: Id, record: Authority) -> Bool {
       and not model.ways(signer, [id]).is_empty()
       and model.needs_two(deal.companies[id], record)
     "is away on the signing date" => deal.people.has(signer) and model.is_away(signer)
-    "has nobody to sign for it" => deal.companies.get(signer) is some(company)
-      and company.signers.all(
-        own => not model.is_covered_by(own) or model.ways(own.signer).is_empty()
-      )
     "has no way to sign" => deal.companies.has(signer) and model.ways(signer).is_empty()
     else => false
   }
@@ -125,7 +121,7 @@ test "a hold has one true line for each record in the way, and no other lines" (
         continue
       }
 
-      // The party is explained, and so is each company that's said to have nobody to sign for it.
+      // The party is explained, and so is each company that's said to have no way to sign.
       var to_explain: List<Id> = [page.party], done = 0, line_count = 0
       while done < to_explain.size {
         id = to_explain[done]
@@ -137,7 +133,7 @@ test "a hold has one true line for each record in the way, and no other lines" (
             line => line.strip_prefix("{name}, {record.title} of {company.name}, ")
           )
           expect said.size == 1 and is_so(said[0], model, id, record)
-          if said[0] == "has nobody to sign for it" { to_explain.push_unique(record.signer) }
+          if said[0] == "has no way to sign" { to_explain.push_unique(record.signer) }
         }
 
         line_count += max(company.signers.size, 1)
