@@ -56,6 +56,23 @@ test "two signatures that lead to the same person" {
     """
 }
 
+test "when two signers lead to the same person, the hold says why nobody else can step in" {
+  b = company_with([
+    director("ann"),
+    director("zoe"),
+    Authority { ..director("bob"), up_to: 999 },
+    Authority { ..director("cy"), jointly: true },
+  ])
+
+  expect why_held("a", [("a", two_of(["ann", "b"])), ("b", b)]) == """
+    Ann, Director of A LLC, can sign, but a second signer is needed, with a different person
+    B LLC, Director of A LLC, can sign, but a second signer is needed, with a different person
+    Zoe, Director of B LLC, is away on the signing date
+    Bob, Director of B LLC, has a limit below this document's value
+    Cy, Director of B LLC, can't sign alone
+    """
+}
+
 test "a company that has one of its two signers isn't said to have nobody" {
   expect why_held("a", [("a", run_by(["b"])), ("b", two_of(["ann", "zoe"]))]) == """
     B LLC, Director of A LLC, has no way to sign
