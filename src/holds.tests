@@ -1,9 +1,10 @@
+import random
 import ./deal { Company, Period }
-import ./model { Model }
+import ./model { Model, name_and_description }
 import ./pages { all_pages }
 import ./samples {
-  company_ids, company_with, deal_with, director, march, note, run_by, tangled_deal, two_of,
-  varied_deals,
+  company_ids, company_with, crowded_deal, deal_with, director, march, note, run_by, tangled_deal,
+  two_of, varied_deals,
 }
 
 fn why_held(party: Id, companies: [(Id, Company)], occasion: Occasion = note()) -> Text {
@@ -160,4 +161,38 @@ test "a hold has one true line for each record in the way, and no other lines" (
       expect lines.size == line_count
     }
   }
+}
+
+// This doesn't ask how the reasons are found. It mends one thing at a time, as the legal team
+// would, and sees whether the page can then be signed.
+fn expect_each_cure_is_named(deal: Deal) {
+  for page in all_pages(deal) {
+    :held(lines) = page.status else continue
+    for id, person in deal.people {
+      var mended = copy deal
+      mended.people[id].away = []
+      if Model { deal: mended, document: page.document }.ways(page.party).is_empty() { continue }
+      expect lines.any(line => line.starts_with(person.name) and line.contains(" is away "))
+    }
+
+    for id, company in deal.companies {
+      for at, record in company.signers {
+        var mended = copy deal
+        mended.companies[id].signers[at] = director(record.signer)
+        if Model { deal: mended, document: page.document }.ways(page.party).is_empty() { continue }
+        name = name_and_description(record.signer, deal)[0]
+        expect lines.any(line => line.starts_with("{name}, {record.title} of {company.name}, "))
+      }
+    }
+  }
+}
+
+test "a hold names any absence or record that alone stands in its way" (seed: u64) {
+  var rng = random.new(seed), crowded = crowded_deal(edit rng)
+  for _, edit person in crowded.people {
+    if rng.below(3) == 0 { person.away = [Period {}] }
+  }
+
+  expect_each_cure_is_named(crowded)
+  expect_each_cure_is_named(varied_deals(seed, 1)[0])
 }
