@@ -18,7 +18,8 @@
 6. Each signer gets one packet, with all the pages that they sign and no others, and the checklist
    accounts for every one of those pages. On each page, only the signer's own line is marked.
 7. The words under a line give each title and company of that person's chain, in order.
-8. Every reason that's given for a hold is true.
+8. Every reason that's given for a hold is true. If ending one absence or lifting one record's limits
+   would release the page, the reasons name that person or record.
 9. Every id in a deal refers to something, and to one thing only.
 
 ## Other rules
@@ -32,5 +33,8 @@
 - The list of signers is in order of preference, and is read only until it gives a way to sign. So a
   signer who may sign alone is used alone, even if one joint signer is listed before them. But if two
   who are listed before them can sign together, that pair is used.
+- A hold gives one obstacle for each record of the party, and of each company below it that has no way
+  to sign. Where two signers need the same person, it also lists the records below them that can't be
+  used, or not alone, since mending one may free that person. The list doesn't say which will.
 - People who are parties sign for themselves. Nobody can sign for them while they're away.
 - Pages follow the order of the documents and their parties. A role that's repeated is named once.

@@ -1,6 +1,7 @@
 // Explains why a party can't sign, so that the legal team knows which record to look at.
 import ./authority {
-  Occasion, Refusal, is_authorized, is_enough_alone, is_present, is_true_of, refusal,
+  Occasion, Refusal, is_authorized, is_enough_alone, is_present, is_true_of, needs_second_signature,
+  refusal,
 }
 import ./chain { Chain, Link, cannot_sign, involves, is_sound }
 import ./deal { Authority, Deal, Id, is_coherent, is_known }
@@ -8,8 +9,14 @@ import ./search { DeadEnds, find_chain }
 
 type Reason = party_away(Id) | no_signers(company: Id) | record(company: Id, Authority, Obstacle)
 
-// What keeps one of a company's records from being used.
-type Obstacle = refused(Refusal) | loops | needs_second | away | stuck
+// What keeps one of a company's records from being enough.
+type Obstacle =
+  | refused(Refusal)
+  | loops
+  | needs_second  // No second signer can be found, so the company is stuck.
+  | not_alone     // The company can sign, but this signer would take a second person.
+  | away
+  | stuck
 
 spec fn is_away(id: Id, deal: Deal, occasion: Occasion) -> Bool {
   deal.people.get(id) is some(person) and not is_present(person, occasion.date)
@@ -36,6 +43,8 @@ spec fn Obstacle.is_true(self, id: Id, record: Authority, deal: Deal, occasion: 
     :needs_second => is_authorized(record, occasion)
       and not cannot_sign(record.signer, deal, occasion)
       and not is_enough_alone(company, record, occasion)
+      and cannot_sign(id, deal, occasion)
+    :not_alone => not is_enough_alone(company, record, occasion)
     :away => is_away(record.signer, deal, occasion)
     :stuck => deal.companies.has(record.signer) and cannot_sign(record.signer, deal, occasion)
   }
@@ -45,8 +54,7 @@ spec fn Reason.is_true(self, deal: Deal, occasion: Occasion) -> Bool {
   match self {
     :party_away(id) => is_away(id, deal, occasion)
     :no_signers(id) => deal.companies.get(id) is some(company) and company.signers.is_empty()
-    :record(id, record, obstacle) =>
-      cannot_sign(id, deal, occasion) and obstacle.is_true(id, record, deal, occasion)
+    :record(id, record, obstacle) => obstacle.is_true(id, record, deal, occasion)
   }
 }
 
@@ -57,6 +65,7 @@ table describe(obstacle: Obstacle) -> Str {
   :refused(:value_unknown) => "has a limit, and this document states no value"
   :loops                   => "is already in this chain, which loops"
   :needs_second            => "can sign, but a second signer is needed, with a different person"
+  :not_alone               => "can't sign alone"
   :away                    => "is away on the signing date"
   :stuck                   => "has no way to sign"
 }
@@ -99,24 +108,26 @@ fn find_reasons(
   }
 
   var explanation = Explanation {}
-  explanation.add_company(deal, occasion, [party], edit dead_ends)
+  explanation.add_company(deal, occasion, [party], is_stuck: true, edit dead_ends)
   explanation.reasons
 }
 
-// Explains the last company on the path, and then those of its signers that are stuck too.
+// Explains the last company on the path, and then the companies below it that could make a
+// difference.
 fn Explanation.add_company(
   edit self,
   deal: Deal,
   occasion: Occasion,
   path: [Id],
+  is_stuck: Bool,
   edit dead_ends: DeadEnds,
 ) {
   proved require is_coherent(deal) and dead_ends.are_true(deal, occasion)
-  proved require ends_in_a_hold(path, deal, occasion)
+  proved require ends_in_a_company(path, is_stuck, deal, occasion)
   proved require every reason in @reasons { reason.is_true(deal, occasion) }
   claim dead_ends.are_true(deal, occasion)
   claim every reason in @reasons { reason.is_true(deal, occasion) }
-  claim if (old @companies_seen).is_empty() or not (old @reasons).is_empty() {
+  claim if (is_stuck and (old @companies_seen).is_empty()) or not (old @reasons).is_empty() {
     not @reasons.is_empty()
   }
 
@@ -125,54 +136,75 @@ fn Explanation.add_company(
   company = deal.companies[id]
   if company.signers.is_empty() { @reasons.push(:no_signers(id)) }
 
-  var stuck = List<Id>()
+  var stuck = List<Id>(), able = List<Id>()
   for authority in company.signers {
     invariant every reason in @reasons { reason.is_true(deal, occasion) }
-    invariant every signer in stuck { ends_in_a_hold(path + [signer], deal, occasion) }
+    invariant every signer in stuck { ends_in_a_company(path + [signer], true, deal, occasion) }
+    invariant every signer in able { is_trail(path + [signer], deal) }
 
-    obstacle = find_obstacle(deal, occasion, path, authority, edit dead_ends)
-    if obstacle is :stuck { stuck.push(authority.signer) }
-    @reasons.push(:record(id, authority, obstacle))
+    found = find_obstacle(deal, occasion, path, is_stuck, authority, edit dead_ends)
+    if found is some(obstacle) { @reasons.push(:record(id, authority, obstacle)) }
+    match found {
+      some(:stuck) => stuck.push(authority.signer)
+      none | some(:needs_second | :not_alone) => able.push_unique(authority.signer)
+      some(:refused(_) | :loops | :away) => {}
+    }
   }
 
   for signer in stuck {
-    @add_company(deal, occasion, path + [signer], edit dead_ends)
+    @add_company(deal, occasion, path + [signer], is_stuck: true, edit dead_ends)
+  }
+
+  // If two signers can each sign and their company still can't, they need the same person. Then
+  // whatever keeps other people from stepping in for them is in the way too, however far down.
+  if is_stuck and able.size < 2 { return }
+  for signer in able {
+    if deal.companies.has(signer) {
+      @add_company(deal, occasion, path + [signer], is_stuck: false, edit dead_ends)
+    }
   }
 }
 
-spec fn ends_in_a_hold(path: [Id], deal: Deal, occasion: Occasion) -> Bool {
+spec fn ends_in_a_company(path: [Id], is_stuck: Bool, deal: Deal, occasion: Occasion) -> Bool {
   is_trail(path, deal)
     and path.last() is some(id)
     and deal.companies.has(id)
-    and cannot_sign(id, deal, occasion)
+    and (not is_stuck or cannot_sign(id, deal, occasion))
 }
 
-// `authority` is a record of the last company on the path.
+// `authority` is a record of the last company on the path. Returns none if it's enough by itself.
 fn find_obstacle(
   deal: Deal,
   occasion: Occasion,
   path: [Id],
+  is_stuck: Bool,
   authority: Authority,
   edit dead_ends: DeadEnds,
-) -> Obstacle {
+) -> Obstacle? {
   proved require is_coherent(deal) and dead_ends.are_true(deal, occasion)
-  proved require ends_in_a_hold(path, deal, occasion)
+  proved require ends_in_a_company(path, is_stuck, deal, occasion)
   proved require deal.companies[path[path.size - 1]].signers.has(authority)
   claim dead_ends.are_true(deal, occasion)
-  claim result.is_true(path[path.size - 1], authority, deal, occasion)
+  claim if is_stuck { result is not none }
+  claim if result is some(obstacle) {
+    obstacle.is_true(path[path.size - 1], authority, deal, occasion)
+  }
 
+  id = path[path.size - 1]
   signer = authority.signer
   if refusal(authority, occasion) is some(refused) { return :refused(refused) }
-  if path.has(signer) { return :loops }
-  if find_chain(deal, occasion, signer, edit dead_ends) is some(chain) {
-    spec id = path[path.size - 1]
+  chain = find_chain(deal, occasion, signer, edit dead_ends) else {
+    prove not is_sound(:person(signer), signer, deal, occasion)
+    return if path.has(signer) { :loops } else if deal.people.has(signer) { :away } else { :stuck }
+  }
+
+  if is_stuck {
     proof never_through_a_hold(chain, signer, id, deal, occasion)
     prove not is_sound(:alone(id, Link { authority, chain }), id, deal, occasion)
     return :needs_second
   }
 
-  prove not is_sound(:person(signer), signer, deal, occasion)
-  if deal.people.has(signer) { :away } else { :stuck }
+  if needs_second_signature(deal.companies[id], authority, occasion) { :not_alone } else { none }
 }
 
 proof fn never_through_a_hold(chain: Chain, id: Id, held: Id, deal: Deal, occasion: Occasion) {

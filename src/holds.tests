@@ -123,6 +123,7 @@ fn is_so(words: Str, model: Model, id: Id, record: Authority) -> Bool {
     )
       and not model.ways(signer, [id]).is_empty()
       and model.needs_two(deal.companies[id], record)
+    "can't sign alone" => model.needs_two(deal.companies[id], record)
     "is away on the signing date" => deal.people.has(signer) and model.is_away(signer)
     "has no way to sign" => deal.companies.has(signer) and model.ways(signer).is_empty()
     else => false
@@ -139,22 +140,40 @@ test "a hold has one true line for each record in the way, and no other lines" (
         continue
       }
 
-      // The party is explained, and so is each company that's said to have no way to sign.
       var to_explain: List<Id> = [page.party], done = 0, line_count = 0
       while done < to_explain.size {
         id = to_explain[done]
         company = deal.companies[id]
-        if company.signers.is_empty() { expect lines.has("{company.name} has no recorded signer") }
+        if company.signers.is_empty() {
+          expect lines.has("{company.name} has no recorded signer")
+          line_count += 1
+        }
+
+        usable = company.signers.filter(
+          record => model.is_covered_by(record) and not model.ways(record.signer).is_empty()
+        )
+
+        // A company that lacks a second signer isn't helped by other ways for its first to sign.
+        needs_other_people =
+          not model.ways(id).is_empty() or usable.any(record => record.signer != usable[0].signer)
         for record in company.signers {
-          name = deal.people.get(record.signer)?.name else deal.companies[record.signer].name
+          name = name_and_description(record.signer, deal)[0]
           said = lines.filter_map(
             line => line.strip_prefix("{name}, {record.title} of {company.name}, ")
           )
-          expect said.size == 1 and is_so(said[0], model, id, record)
-          if said[0] == "has no way to sign" { to_explain.push_unique(record.signer) }
+          if usable.has(record) and not model.needs_two(company, record) {
+            expect said.is_empty()
+          } else {
+            expect said.size == 1 and is_so(said[0], model, id, record)
+            line_count += 1
+          }
+
+          if said.has("has no way to sign")
+              or (needs_other_people and usable.has(record) and deal.companies.has(record.signer)) {
+            to_explain.push_unique(record.signer)
+          }
         }
 
-        line_count += max(company.signers.size, 1)
         done += 1
       }
 
