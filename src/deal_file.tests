@@ -59,6 +59,14 @@ test "a value that makes no sense is refused" {
   expect mistakes_after("2027-04-09", "2027-03-31") == "people.ann.away[0]: ends before it begins"
 }
 
+test "a name or a role that shows nothing is blank" {
+  invisible = each(`\u200b`, `\ufeff`, `\u00ad \u2060`, `\u3164`)
+  expect mistakes_after("Bob Ray", invisible)
+    == "line 7: people.bob.name: must be one line of text, and not blank"
+  expect mistakes_after("Maker", invisible)
+    == "line 17: documents.note.parties[0].roles[0]: must be one line of text, and not blank"
+}
+
 test "every id has to refer to something, and all such mistakes are listed" {
   expect mistakes_after(`"signer": "ann"`, `"signer": "anne"`)
     == `companies.elm.signers[0].signer: no person or company has the id "anne"`
