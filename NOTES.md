@@ -25,7 +25,8 @@
 ## Other rules
 - Names count as the same if they differ only in case, spaces, commas, periods and invisible
   characters.
-- A name, title, role or description is one line of text, with no control characters.
+- A name, title, role or description is one line of text, with no control characters. It can't be
+  only spaces and invisible characters.
 - Two signers are paired as soon as the list allows: the first and second, then the first and third,
   the second and third, and so on. If both lead to one person, the later signer gives way first:
   the earlier one signs in its most preferred way that leaves the later one any way to sign, and the

@@ -1,6 +1,7 @@
 // A deal as the legal team records it. These types are also the format of the deal file.
 import json { Json }
 import time
+import unicode
 
 // Ids become file names, so they can't differ by case alone.
 pub type Id = Text where is_id(it), "must be made of lower-case letters, digits, - and _"
@@ -104,7 +105,10 @@ fn is_id(text: Str) -> Bool {
   not text.is_empty() and text.bytes.all(byte => byte is 'a'..='z' | '0'..='9' | '-' | '_')
 }
 
+// Spaces leave no ink, and nor do the soft hyphens and the like that come with pasted text.
+pub fn is_invisible(char: Char) -> Bool { char.is_space() or unicode.is_default_ignorable(char) }
+
 fn is_phrase(text: Str) -> Bool {
-  text.chars.any(char => not char.is_space())
+  text.chars.any(char => not is_invisible(char))
     and not text.chars.any(char => char.is_unsafe_to_print())
 }

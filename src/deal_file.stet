@@ -3,8 +3,8 @@ import json
 import scan
 import unicode
 import ./deal {
-  Company, Deal, Document, Id, Period, Person, Scope, everything, is_coherent, is_known,
-  is_known_scope, is_unambiguous,
+  Company, Deal, Document, Id, Period, Person, Scope, everything, is_coherent, is_invisible,
+  is_known, is_known_scope, is_unambiguous,
 }
 
 // Each mistake is a line for the user, which begins with its place in the file.
@@ -114,14 +114,9 @@ fn namesake_mistakes(deal: Deal) -> List<Text> {
   mistakes
 }
 
-// Ignores case, spaces, commas and periods, so that "Acme, L.L.C." matches "ACME LLC". It also
-// ignores invisible characters, such as the soft hyphens that come with text pasted from a
-// contract.
+// Ignores case, commas, periods and what can't be seen, so that "Acme, L.L.C." matches "ACME LLC".
 fn phrase_key(phrase: Str) -> Text {
-  parts = unicode.split_where(
-    phrase,
-    char => char.is_space() or char is ',' | '.' or unicode.is_default_ignorable(char),
-  )
+  parts = unicode.split_where(phrase, char => is_invisible(char) or char is ',' | '.')
   unicode.name_key(parts.join(""))
 }
 
