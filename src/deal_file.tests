@@ -101,6 +101,22 @@ test "namesakes each need a description of their own" {
   expect parse(two_anns).people.size == 2
 }
 
+fn mistakes_for_names(first: Str, second: Str) -> Text {
+  text = small_deal
+    .replace(`"Ann Lee"`, json.encode(Text(first)))
+    .replace(`"Bob Ray"`, json.encode(Text(second)))
+  _ = parse(text) catch e { return e.lines.join("\n") }
+  ""
+}
+
+const same_name =
+  "people.ann, people.bob: these have the same name, so merge them or give each its own description"
+
+test "a name that's pasted from a contract is the same as one that's typed" {
+  expect mistakes_for_names("Pat O'Neil", "Pat O\u{2019}Neil") == same_name
+  expect mistakes_for_names("Ann Lee-Ray", "Ann Lee\u{2011}Ray") == same_name
+}
+
 test "a damaged file is read or refused, and never panics" (position: u16, new_byte: u8?) {
   var bytes = copy small_deal.bytes
   at = Int(position) % bytes.size
