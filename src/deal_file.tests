@@ -1,3 +1,5 @@
+import random
+
 const small_deal = """
   \{
     "name": "Project Elm",
@@ -115,6 +117,47 @@ const same_name =
 test "a name that's pasted from a contract is the same as one that's typed" {
   expect mistakes_for_names("Pat O'Neil", "Pat O\u{2019}Neil") == same_name
   expect mistakes_for_names("Ann Lee-Ray", "Ann Lee\u{2011}Ray") == same_name
+}
+
+// What a word processor, a PDF or another keyboard may put in place of a character.
+table lookalikes(char: Char) -> List<Text> {
+  '\'' => ["\u{2018}", "\u{2019}", "\u{2bb}", "\u{2bc}", "\u{2032}", "\u{b4}", "`", "\u{ff07}"]
+  '"'  => ["\u{201c}", "\u{201d}", "\u{201e}", "\u{ab}", "\u{bb}", "\u{ff02}"]
+  '-'  => ["\u{2010}", "\u{2011}", "\u{2013}", "\u{2014}", "\u{2212}", "\u{ff0d}", " - "]
+  ' '  => ["\u{a0}", "\u{2009}", "\u{3000}", "  ", " \u{200b}"]
+  ','  => ["\u{ff0c}", ""]
+  '.'  => ["\u{ff0e}", ""]
+  'é'  => ["e\u{301}", "É"]
+  'N'  => ["\u{ff2e}", "n"]
+  '2'  => ["\u{ff12}"]
+  else => ["{char}\u{ad}"]
+}
+
+fn retyped(name: Str, edit rng: random.Rng) -> Text {
+  var text = ""
+  for char in name.chars {
+    options = lookalikes(char)
+    text.add(if rng.below(3) == 0 { options[rng.below(options.size)] } else { "{char}" })
+  }
+
+  text
+}
+
+test "however a name is typeset, it matches itself and no other name" (seed: u64) {
+  var rng = random.new(seed)
+  names: List<Text> = [
+    `Renée "Ren" O'Neil-Ray, Jr.`,
+    `Renée "Ren" O'Neil-Roy, Jr.`,
+    "N. Fund 2-2, L.P.",
+    "N. Fund 22, L.P.",
+  ]
+
+  for first in names {
+    for second in names {
+      expect mistakes_for_names(retyped(first, edit rng), retyped(second, edit rng))
+        == if first == second { same_name } else { "" }
+    }
+  }
 }
 
 test "a damaged file is read or refused, and never panics" (position: u16, new_byte: u8?) {
