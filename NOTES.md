@@ -23,8 +23,9 @@
 9. Every id in a deal refers to something, and to one thing only.
 
 ## Other rules
-- Names count as the same if they differ only in case, spaces, commas, periods and invisible
-  characters.
+- Names count as the same if they differ only in case, spaces, commas, periods, invisible characters,
+  the style of their quotes, apostrophes or dashes, or forms such as wide letters. So do descriptions.
+  Other differences make two people, even "Émile" and "Emile", or a Latin and a Cyrillic A.
 - A name, title, role or description is one line of text, with no control characters. It can't be
   only spaces and invisible characters.
 - Two signers are paired as soon as the list allows: the first and second, then the first and third,

@@ -114,10 +114,26 @@ fn namesake_mistakes(deal: Deal) -> List<Text> {
   mistakes
 }
 
-// Ignores case, commas, periods and what can't be seen, so that "Acme, L.L.C." matches "ACME LLC".
+// Ignores case, commas, periods and typesetting, so that "Acme, L.L.C." matches "ACME LLC", and a
+// name that's pasted from a contract matches the same name typed by hand.
 fn phrase_key(phrase: Str) -> Text {
-  parts = unicode.split_where(phrase, char => is_invisible(char) or char is ',' | '.')
-  unicode.name_key(parts.join(""))
+  var key = ""
+
+  // An acute accent often stands in for an apostrophe, and NFKC would put it on a space.
+  for char in unicode.nfkc(phrase.replace("´", "'")).chars {
+    if not is_invisible(char) and char is not ',' | '.' { key.push_char(plain_form(char)) }
+  }
+
+  unicode.name_key(key)
+}
+
+// Takes every dash for a hyphen, and every quotation mark or apostrophe for a straight one.
+fn plain_form(char: Char) -> Char {
+  category = unicode.category(char)
+  if category is :dash_punctuation or char is '−' { return '-' }
+  is_quote = category is :initial_punctuation | :final_punctuation
+    or char is '"' | '`' | 'ʻ' | 'ʼ' | '′' | '‚' | '„'
+  if is_quote { '\'' } else { char }
 }
 
 fn person_mistakes(deal: Deal) -> List<Text> {
