@@ -30,12 +30,19 @@ spec fn has_forward_periods(deal: Deal) -> Bool {
 pub fn parse(text: Str) -> Deal {
   claim if succeeds { is_coherent(result) and has_forward_periods(result) }
 
+  // The deal is just what the file says, and the check for namesakes is never skipped.
+  claim if succeeds {
+    json.decode_strict<Deal>(text) returns written
+      and identical(result, written)
+      and namesake_mistakes(written).is_empty()
+  }
+
   // Nothing else is refused, apart from bad JSON and namesakes.
   claim if json.decode_strict<Deal>(text) returns written {
     if is_coherent(written)
         and has_forward_periods(written)
         and namesake_mistakes(written).is_empty() {
-      succeeds and identical(result, written)
+      succeeds
     }
   }
 

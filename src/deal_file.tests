@@ -103,6 +103,20 @@ test "namesakes each need a description of their own" {
   expect parse(two_anns).people.size == 2
 }
 
+test "two copies of one description don't tell namesakes apart" {
+  (first, second, places) = each(
+    ("Ann Lee", "Bob Ray", "people.ann, people.bob"),
+    ("Bob Ray", "Elm LLC", "people.bob, companies.elm"),
+  )
+
+  text = small_deal
+    .replace(first, `Lee", "description": "of St. Ives`)
+    .replace(second, `Lee", "description": "OF ST IVES`)
+  expect parse(text) fails Mistakes {
+    lines: ["{places}: these have the same name, so merge them or give each its own description"],
+  }
+}
+
 fn mistakes_for_names(first: Str, second: Str) -> Text {
   text = small_deal
     .replace(`"Ann Lee"`, json.encode(Text(first)))
