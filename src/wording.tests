@@ -1,6 +1,6 @@
 import ./deal { Company }
 import ./pages { all_pages }
-import ./samples { deal_with, run_by, two_of }
+import ./samples { deal_with, run_by, two_of, varied_deals }
 
 fn first_page(deal: Deal) -> Wording {
   word_page(deal, all_pages(deal)[0]) else panic("the page is held up")
@@ -54,4 +54,35 @@ test "a reference changes with its own page's words, and not with other records"
   }
 
   expect first_page(deal).reference != before
+}
+
+test "whatever is renamed, a page keeps its reference just if it keeps all its words" (seed: u64) {
+  deal = varied_deals(seed, 1)[0]
+  var redrafts = List<Deal>()
+  for id, _ in deal.people {
+    var redraft = copy deal
+    redraft.people[id].name = "Someone Else"
+    redrafts.push(redraft)
+  }
+
+  for id, company in deal.companies {
+    var redraft = copy deal
+    redraft.companies[id].name = "Renamed LLC"
+    redrafts.push(redraft)
+    for at in 0..company.signers.size {
+      var retitled = copy deal
+      retitled.companies[id].signers[at].title = "Chair"
+      redrafts.push(retitled)
+    }
+  }
+
+  pages = all_pages(deal)
+  for redraft in redrafts {
+    for at, page in all_pages(redraft) {
+      before = word_page(deal, pages[at]) else continue
+      after = word_page(redraft, page) else panic("a new name can't hold up a page")
+      expect (before.reference == after.reference)
+        == (before.heading == after.heading and before.lines == after.lines)
+    }
+  }
 }
