@@ -118,6 +118,8 @@ test "each packet reads as the model says, and marks only its signer's lines" (s
 
     expect between(html, "<h1>", "</h1>")
       == ["Signature packet for {name_and_description(id, deal).join(", ")}"]
+    expect html.contains("<p>Project Elm, to be signed on 2027-03-15</p>")
+    expect html.contains(`section + section { break-before: page; }`)
     expect html.contains("This packet has {count} signature page")
     expect table_rows(html) == cover
     expect between(html, "<section", "</section>")[1..].map(section => visible(section)) == sheets
@@ -144,6 +146,9 @@ test "the checklist reads as the model says" (seed: u64) {
   }
 
   sections = files_for(deal)["checklist.html"].split_text("<h2>").list()
+  held = model_pages(deal).count(page => page.lines.is_empty())
+  expect between(sections[0], "<p>", "</p>")[0]
+    == "Project Elm, to be signed on 2027-03-15. 30 pages: {30 - held} ready, {held} held up."
   expect table_rows(sections[1]) == sent.map((id, count) => {
     signer = name_and_description(id, deal).join(", ")
     List<Text>() + [signer, "packet-{id}.html", "{count}", "☐", "☐"]
