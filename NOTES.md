@@ -8,6 +8,16 @@
   officers sign. It takes two different recorded signers, and nobody may sign for both of them.
 - **What if a document states no value?** We assume the worst. A signer with a money limit can't sign
   it, and a rule that asks for two signatures above some amount applies to it.
+- **Should namesakes be told apart wherever they're named?** We assume not. Two John Smiths need
+  different descriptions, but `check`, the reasons for a hold, the checklist's Party column and the
+  name under a line show only the name. Two documents may share a title too, and then only the id in
+  a reference tells them apart. The alternative is to print the description or id beside such a name.
+- **Should a new value or signing date make earlier pages stale?** We assume not. Neither is on the
+  page, so if the same people sign, a page from the earlier draft still matches the checklist.
+- **Should the search give up on a block that takes too long?** We assume not, since that could hold
+  up a page that can be signed. So a contrived block (see README.md) stalls the whole run.
+- **What if a block doesn't fit on one sheet?** It runs on to the next, and only the last has the
+  footer and the reference. By the style's measures, that takes about four lines with long chains.
 
 ## Rules that must always hold
 1. Every party gets exactly one signature block per document, and it names all of that party's roles.

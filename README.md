@@ -27,13 +27,16 @@ A page looks like this:
     Ref. consulting/holdings/16eabb9c
 
 `build` writes checklist.html, and packet-ID.html for each signer, to print from a browser. The folder
-has to be new or empty, so that drafts never mix. A page with two signers is in both packets, to be
-signed in counterparts. A page that's held up is in no packet, and the checklist says which records
-are in the way. A page's reference changes with its wording, so a page that was worded differently in
-an earlier draft won't match the checklist.
+has to be new or empty, so that drafts never mix. An empty one is replaced, so it can't be `.` or a
+link, and the folder above it has to exist.
+
+A page with two signers is in both packets, to be signed in counterparts. A page that's held up is in
+no packet, and the checklist says which records are in the way. A page's reference changes with its
+wording, so a page that was worded differently in an earlier draft won't match the checklist.
 
 The exit code is 0 if all pages are ready, 1 if any is held up (the others are still written), 2 for
-a mistake in the deal file or the command line, and 3 if the output couldn't be written.
+a mistake in the deal file or the command line, and 3 if the output couldn't be written. A closed
+pipe, as with `| head`, ends it quietly with 141.
 
 ## The deal file
 
@@ -62,14 +65,15 @@ These hold for any deal, on every run that finishes.
 
 - **Ids.** A deal is accepted only if every id in it refers to something, and to one thing only, and
   no period ends before it begins. Nothing else is refused, apart from what the JSON reader rejects
-  and namesakes.
+  and namesakes. The check for namesakes is never skipped.
 - **Pages.** Each party to a document gets exactly one page, which has all of its roles there and no
   others.
 - **Authority.** On a page that's ready, every link of the chain is one of that company's own records,
   and covers the document's kind or id, its value and the signing date. The chain doesn't loop, and
   ends in people who aren't away.
 - **Two signatures.** Wherever the records ask for two, two different signers give them, and nobody
-  gets two lines of one block. The page has one line for each of those people.
+  gets two lines of one block. The page has one line for each of those people. People are told apart
+  by their ids, and noticing that one was entered twice is only tested.
 - **Holds.** A page is held up only if the records give no way at all to sign it. At least one reason
   is found for each hold, and every reason that's found is true.
 - **Wording.** The heading has the party's name, its description and all of its roles. The words under
@@ -87,10 +91,12 @@ the rows of the checklist and the HTML that marks a line. Putting those into fil
 
 - The order in which signers are preferred. The chosen chain is compared with that of a model that
   tries every possibility, on small random deals with several documents and every kind of rule.
-- The sentence that states each reason for a hold, and that no record in the way is left out.
+- The sentence that states each reason for a hold, and which records a hold names. One test mends each
+  absence and each record in turn, and expects the hold to name any that would release the page.
 - The layout of the HTML files and of what `check` and `show` print, and which packet goes in which
   file. They are read back and compared with the model. No test shows them in a browser.
-- Decoding the JSON, finding namesakes, the messages for mistakes, and the exit codes.
+- Decoding the JSON, finding namesakes and blank names, the messages for mistakes, and the exit
+  codes.
 - That a page's reference changes with its wording. It ends in a 32-bit hash, so two wordings could
   share one by rare chance.
 - That the search finishes, and that the program doesn't crash.
@@ -98,4 +104,5 @@ the rows of the checklist and the HTML that marks a line. Putting those into fil
 
 Building 30,000 pages takes about two seconds. The search never gives up, so it can be very slow on a
 single block that nests many two-signature companies with too few people between them, such as nine
-that are all directors of each other.
+that are all directors of each other. So can a chain of 25 companies that each list the next twice,
+first as a joint signer. Explaining a hold searches again for each record that it looks at.
