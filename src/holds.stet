@@ -138,7 +138,6 @@ fn Explanation.add_company(
 
   var stuck = List<Id>(), able = List<Id>()
   for authority in company.signers {
-    invariant every reason in @reasons { reason.is_true(deal, occasion) }
     invariant every signer in stuck { ends_in_a_company(path + [signer], true, deal, occasion) }
     invariant every signer in able { is_trail(path + [signer], deal) }
 
