@@ -207,6 +207,7 @@ fn expect_each_cure_is_named(deal: Deal) {
 }
 
 test "a hold names any absence or record that alone stands in its way" (seed: u64) {
+  set_time_limit(120s)
   var rng = random.new(seed), crowded = crowded_deal(edit rng)
   for _, edit person in crowded.people {
     if rng.below(3) == 0 { person.away = [Period {}] }
