@@ -1,38 +1,43 @@
 # Notes
 
 ## Open questions
-- **Does one bad chain hold up a page that has a good one too?** We assume not. If a company's first
-  signer loops or leads to nobody, its next recorded signer is tried. The page is held up when no
-  choice of signers works.
-- **Can one company give both of another's two signatures?** We assume not, even if two of its
-  officers sign. It takes two different recorded signers, and nobody may sign for both of them.
-- **What if a document states no value?** We assume the worst. A signer with a money limit can't sign
-  it, and a rule that asks for two signatures above some amount applies to it.
-- **Should namesakes be told apart wherever they're named?** We assume not. Two John Smiths need
-  different descriptions, but `check`, the reasons for a hold, the checklist's Party column and the
-  name under a line show only the name. Two documents may share a title too, and then only the id in
-  a reference tells them apart. The alternative is to print the description or id beside such a name.
-- **Should a new value or signing date make earlier pages stale?** We assume not. Neither is on the
-  page, so if the same people sign, a page from the earlier draft still matches the checklist.
-- **Should the search give up on a block that takes too long?** We assume not, since that could hold
-  up a page that can be signed. So a contrived block (see README.md) stalls the whole run.
-- **What if a block doesn't fit on one sheet?** It runs on to the next, and only the last has the
-  footer and the reference. By the style's measures, that takes about four lines with long chains.
+- **Which line gives a reference its place in the list of returns?** We assume the last one that has
+  it, even if that line repeats a sheet or names someone who isn't its signer. The alternative is to
+  pass over such lines. It only matters where two blocks of one page could be kept.
 
 ## Rules that must always hold
 1. Every party gets exactly one signature block per document, and it names all of that party's roles.
-2. Nobody is chosen beyond their recorded authority, at any link of a chain, or while they're away.
+2. Nobody is chosen beyond their recorded authority, at any link of a chain. Nobody who's away is
+   chosen, unless their sheet of that block is back.
 3. Where two signatures are needed, two different people give them.
 4. A chain that loops or ends without a person holds up its page, and nobody is sent that page.
 5. A page isn't held up if the records allow some way to sign it.
-6. Each signer gets one packet, with all the pages that they sign and no others, and the checklist
-   accounts for every one of those pages. On each page, only the signer's own line is marked.
+6. Every sheet of a ready page is either back or in its signer's one packet, never both. A packet has
+   nothing else, and the checklist accounts for every sheet. On each, only the signer's own line is
+   marked.
 7. The words under a line give each title and company of that person's chain, in order.
 8. Every reason that's given for a hold is true. If ending one absence or lifting one record's limits
    would release the page, the reasons name that person or record.
 9. Every id in a deal refers to something, and to one thing only.
+10. A document is never called complete unless each of its pages has a block that today's records
+    allow, with a sheet back from every one of its signers.
+11. With nothing back, every answer and reference is as it was before returns were tracked.
 
 ## Other rules
+- If a company's first signer loops or leads to nobody, its next recorded signer is tried. The page is
+  held up when no choice of signers works.
+- One company can't give both of another's two signatures, even if two of its officers sign. It takes
+  two different recorded signers, and nobody may sign for both of them.
+- If a document states no value, a signer with a money limit can't sign it, and a rule that asks for
+  two signatures above some amount applies to it.
+- Namesakes need different descriptions, but `check`, `status`, the reasons for a hold, the checklist's
+  Party column and the name under a line show only the name. Two documents may share a title too, and
+  then only the id in a reference tells them apart.
+- A new value or signing date doesn't change a reference, since neither is on the page.
+- No search gives up on a block that takes too long, so a contrived one (see README.md) stalls the
+  whole run.
+- A block that doesn't fit on one sheet runs on to the next, and only the last has the footer and the
+  reference. By the style's measures, that takes about four lines with long chains.
 - Names count as the same if they differ only in case, spaces, commas, periods, invisible characters,
   the style of their quotes, apostrophes or dashes, or forms such as wide letters. So do descriptions.
   Other differences make two people, even "Émile" and "Emile", or a Latin and a Cyrillic A.
@@ -50,3 +55,15 @@
   used, or not alone, since mending one may free that person. The list doesn't say which will.
 - People who are parties sign for themselves. Nobody can sign for them while they're away.
 - Pages follow the order of the documents and their parties. A role that's repeated is named once.
+- A page keeps a block, whoever is preferred now, if all of these hold. Other pages are chosen as if
+  nothing were back.
+  - Worded as the deal now stands, it has a returned reference.
+  - At least one of its sheets is back, and at most one is missing.
+  - Today's records allow it: every link's scope, limit and term, and every need for two signatures. A
+    pair stays good if the signers were reordered, or if one would now do.
+  - The person whose sheet is missing isn't away.
+- Among several such blocks, one with nothing missing is kept, and then the one whose reference comes
+  last in the list.
+- A line of the list counts only if it has the reference of its page's block, and one of that block's
+  signers. `status` lists every other line, repeats included.
+- A list of returns that isn't UTF-8 is unreadable. A byte-order mark at its start is ignored.
