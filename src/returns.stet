@@ -1,0 +1,52 @@
+// The list of signed sheets that have come back.
+
+// One sheet, as it was listed. Its words needn't refer to anything in the deal.
+pub data Line { number: Size, reference: Text, signer: Text }
+
+pub type Returns {
+  pub readonly lines: List<Line> = [],
+  signers: Map<Text, Set<Text>> = Map(),  // By reference.
+}
+  claim every reference: Text {
+    every signer: Text {
+      (@signers.get(reference) is some(listed) and listed.has(signer))
+        == is_listed(@lines, reference, signer)
+    }
+  }
+
+pub data BadLine { number: Size }
+
+pub spec fn is_listed(lines: [Line], reference: Str, signer: Str) -> Bool {
+  any line in lines { line.reference == reference and line.signer == signer }
+}
+
+// Nothing is back.
+pub fn Returns.new() -> Returns {
+  claim result.lines.is_empty()
+
+  Returns {}
+}
+
+pub fn parse(text: Str) -> Returns {
+  var returns = Returns.new()
+  for index, line in text.lines() {
+    match line.cut('#').0.words().list() {
+      [] => {}
+      [reference, signer] => returns.add(Line { number: index + 1, reference, signer })
+      else => fail BadLine { number: index + 1 }
+    }
+  }
+
+  returns
+}
+
+fn Returns.add(edit self, take line: Line) {
+  @signers.get_or_insert(line.reference, Set()).add(line.signer)
+  @lines.push(line)
+}
+
+pub fn Returns.has(self, reference: Str, signer: Str) -> Bool {
+  claim result == is_listed(@lines, reference, signer)
+
+  @signers.get(reference) is some(listed) and listed.has(signer)
+}
