@@ -8,20 +8,29 @@ import ./wording { word_page }
 // A page, by its position among the deal's pages. One that's held up has no rows.
 pub data Item { position: Size, rows: List<Row> }
 
-// A sheet that has to come back, and the reference that's printed on it.
-pub data Row { signer: Id, sheet_number: Size, reference: Text }
+// One signer's sheet, and the reference that's printed on it.
+pub data Row { signer: Id, place: Place, reference: Text }
+pub type Place = back | in_packet(sheet_number: Size)
 
-// The row names a sheet that was really sent, and that sheet is the page at this position.
-spec fn Row.leads_to(self, position: Int, packets: Packets) -> Bool {
-  packets.get(@signer) is some(packet)
-    and 1 <= @sheet_number <= packet.size
-    and packet[@sheet_number - 1] == position
+// The row names a sheet that's back or was really sent, and that sheet is the page at this
+// position.
+spec fn Row.leads_to(self, position: Int, page: Page, packets: Packets) -> Bool {
+  match @place {
+    :back => page.back.has(@signer)
+    :in_packet(number) => packets.get(@signer) is some(packet)
+      and 1 <= number <= packet.size
+      and packet[number - 1] == position
+  }
+}
+
+spec fn Row.is_sheet(self, person: Id, number: Int) -> Bool {
+  @signer == person and @place is :in_packet(sheet_number) and sheet_number == number
 }
 
 spec fn Item.is_for(self, position: Int, pages: [Page], packets: Packets) -> Bool {
   @position == position
     and 0 <= position < pages.size
-    and (every row in @rows { row.leads_to(position, packets) })
+    and (every row in @rows { row.leads_to(position, pages[position], packets) })
     and match pages[position].status {
       :ready(chain) => @rows.map(row => row.signer) == hands(chain)
       :held(_) => @rows.is_empty()
@@ -39,7 +48,7 @@ pub fn all_items(deal: Deal, pages: [Page], packets: Packets) -> List<Item> {
   // No sheet that goes out is forgotten, and nobody waits for one sheet twice.
   claim every person, packet in packets {
     every index, at in packet {
-      any row in result[at].rows { row.signer == person and row.sheet_number == index + 1 }
+      any row in result[at].rows { row.is_sheet(person, index + 1) }
     }
   }
 
@@ -63,7 +72,7 @@ fn item_for(position: Size, deal: Deal, pages: [Page], packets: Packets) -> Item
   claim every person, packet in packets {
     every index, at in packet {
       if at == position {
-        any row in result.rows { row.signer == person and row.sheet_number == index + 1 }
+        any row in result.rows { row.is_sheet(person, index + 1) }
       }
     }
   }
@@ -71,9 +80,14 @@ fn item_for(position: Size, deal: Deal, pages: [Page], packets: Packets) -> Item
   proof nobody_signs_twice(pages[position], deal)
   wording = word_page(deal, pages[position]) else return Item { position, rows: [] }
   rows = wording.lines.map(line => {
-    index =
-      packets[line.person].find(position) else panic("a page is in each of its signers' packets")
-    Row { signer: line.person, sheet_number: index + 1, reference: wording.reference }
+    place: Place = if pages[position].back.has(line.person) {
+      :back
+    } else {
+      index = packets[line.person].find(position) else panic("an awaited sheet is in its packet")
+      :in_packet(index + 1)
+    }
+
+    Row { signer: line.person, place, reference: wording.reference }
   })
 
   Item { position, rows }

@@ -1,4 +1,4 @@
-// The command. It reads the deal file and writes the results, and leaves the rest to pure modules.
+// The command. It reads the files and writes the results, and leaves the rest to pure modules.
 import cli
 import file_trees
 import io
@@ -9,8 +9,14 @@ import ./packets { collate }
 import ./pages { all_pages }
 import ./plain_text
 import ./printable
+import ./returns { Returns }
 
 // Builds the signature pages for a deal, and a packet for each signer.
+data Options {
+  returned: cli.File?,  // the signed sheets that are back, each as a reference and a signer's id
+  command: Command,
+}
+
 type Command =
   | check(deal: cli.File)                  // list who signs each page, and what's held up
   | show(deal: cli.File, document: Text?)  // print the signature pages, or one document's
@@ -20,7 +26,7 @@ data Build {
   out: cli.File,  // a new or empty folder to put them in
 }
 
-Command is cli.Cli
+Options is cli.Cli { returned as "--returned FILE", command as "COMMAND" }
 Build is cli.Cli { out as "-o --out FOLDER" }
 
 type Failure = bad_input(List<Text>) | write_failed(Text)
@@ -38,22 +44,32 @@ fn read_deal(file: cli.File) -> Deal {
   }
 }
 
+fn read_returns(returned: cli.File?) -> Returns {
+  file = returned else return Returns.new()
+  text = io.read_text(file.path()) catch e { fail Failure.bad_input([e.unquoted()]) }
+  returns.parse(text) catch e {
+    fail Failure.bad_input([
+      "{file.text()}: line {e.number}: expected a reference and a signer's id",
+    ])
+  }
+}
+
 fn print(text: Str) {
   io.with_stdout(add => add(text)) catch e {
     fail Failure.write_failed("the output is incomplete: {e.reason}")
   }
 }
 
-fn check(file: cli.File) -> Bool {
+fn check(file: cli.File, returned: cli.File?) -> Bool {
   deal = read_deal(file)
-  pages = all_pages(deal)
+  pages = all_pages(deal, read_returns(returned))
   print(plain_text.overview(deal, pages))
   pages.any(page => page.is_held())
 }
 
-fn show(file: cli.File, document: Text?) -> Bool {
+fn show(file: cli.File, returned: cli.File?, document: Text?) -> Bool {
   deal = read_deal(file)
-  var pages = all_pages(deal)
+  var pages = all_pages(deal, read_returns(returned))
   if document is some(id) {
     pages.retain(page => page.document == id)
     if pages.is_empty() {
@@ -65,9 +81,9 @@ fn show(file: cli.File, document: Text?) -> Bool {
   pages.any(page => page.is_held())
 }
 
-fn build(file: cli.File, out: Path) -> Bool {
+fn build(file: cli.File, returned: cli.File?, out: Path) -> Bool {
   deal = read_deal(file)
-  pages = all_pages(deal)
+  pages = all_pages(deal, read_returns(returned))
   packets = collate(pages)
   save_folder(out, printable.all_files(deal, pages, packets))
   print(plain_text.overview(deal, pages))
@@ -93,11 +109,11 @@ fn save_folder(folder: Path, files: [printable.File]) {
 }
 
 // Each command returns whether any of its pages is held up.
-fn run(command: Command) -> Bool {
-  match command {
-    :check(file) => check(file)
-    :show(file, document) => show(file, document)
-    :build(file, options) => build(file, options.out.path())
+fn run(options: Options) -> Bool {
+  match options.command {
+    :check(file) => check(file, options.returned)
+    :show(file, document) => show(file, options.returned, document)
+    :build(file, folder) => build(file, options.returned, folder.out.path())
   }
 }
 
@@ -115,7 +131,7 @@ fn report(failure: Failure) -> u8 {
 }
 
 fn main() -> u8 {
-  command = cli.read<Command>("packets") catch e { return cli.report(e) }
-  is_held_up = run(command) catch failure { return report(failure) }
+  options = cli.read<Options>("packets") catch e { return cli.report(e) }
+  is_held_up = run(options) catch failure { return report(failure) }
   if is_held_up { held_up_code } else { 0 }
 }

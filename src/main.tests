@@ -150,6 +150,34 @@ test "build sends out the other pages when one is held up" with scenarios {
   })
 }
 
+test "build leaves out the sheets that are back, and ticks them" with scenarios {
+  with_tool(() => {
+    write_file("back.txt", "consulting/holdings/16eabb9c chidi\nconsulting/dana/2067fdeb dana\n")
+    overview = run_command("check harbor.json").stdout
+    expect run_command("build harbor.json --returned back.txt --out closing")
+      == CommandResult { stdout: "{overview}Wrote 4 packets and the checklist.\n" }
+    expect read_file("closing/packet-chidi.html") is none
+    expect read_file("closing/packet-dana.html")?.count("Sign here") == 3
+    expect read_file("closing/checklist.html")?.count("☑") == 2
+  })
+}
+
+test "a list of returns that can't be used exits with 2, and nothing is written" with scenarios {
+  with_tool(() => {
+    command = each("check harbor.json", "show harbor.json", "build harbor.json --out closing")
+    expect run_command("{command} --returned none.txt")
+      == CommandResult { exit_code: 2, stderr: "packets: none.txt: no such file or folder\n" }
+
+    write_file("back.txt", "consulting/dana/2067fdeb dana\n\nconsulting/holdings/16eabb9c\n")
+    expect run_command("{command} --returned back.txt") == CommandResult {
+      exit_code: 2,
+      stderr: "packets: back.txt: line 3: expected a reference and a signer's id\n",
+    }
+
+    expect read_file("closing/checklist.html") is none
+  })
+}
+
 test "build leaves alone a folder that has files in it" with scenarios {
   with_tool(() => {
     write_file("closing/signed.pdf", "scan")

@@ -1,15 +1,12 @@
-// Sorts the pages into one packet for each signer.
-import ./chain { hands }
+// Sorts the sheets that are still awaited into one packet for each signer.
 import ./deal { Deal, Id }
-import ./pages { Page, is_right, nobody_signs_twice }
+import ./pages { Page, is_right, nobody_signs_twice, signs }
 import ./wording { Wording, word_page }
 
 // A packet lists its pages by their positions among all of the deal's pages.
 pub type Packets = Map<Id, List<Size>>
 
-spec fn signs(person: Id, page: Page) -> Bool {
-  page.status is :ready(chain) and hands(chain).has(person)
-}
+spec fn owes(person: Id, page: Page) -> Bool { signs(person, page) and not page.back.has(person) }
 
 spec fn is_rising(positions: [Size]) -> Bool {
   every i in 0..positions.size {
@@ -21,17 +18,18 @@ spec fn is_rising(positions: [Size]) -> Bool {
 spec fn has_every_page(packets: Packets, pages: [Page]) -> Bool {
   every at in 0..pages.size {
     every person: Id {
-      if signs(person, pages[at]) { packets.get(person) is some(packet) and packet.has(at) }
+      if owes(person, pages[at]) { packets.get(person) is some(packet) and packet.has(at) }
     }
   }
 }
 
-// Nobody is sent an empty packet, a page twice, a page that isn't theirs or one that's held up.
+// Nobody is sent an empty packet, a page twice, or a page that isn't theirs, is held up or has come
+// back from them.
 spec fn has_no_stray_page(packets: Packets, pages: [Page]) -> Bool {
   every person, packet in packets {
     packet.size > 0
       and is_rising(packet)
-      and every at in packet { at < pages.size and signs(person, pages[at]) }
+      and every at in packet { at < pages.size and owes(person, pages[at]) }
   }
 }
 
@@ -43,12 +41,21 @@ pub spec fn is_collation(packets: Packets, pages: [Page]) -> Bool {
 pub fn collate(pages: [Page]) -> Packets {
   claim is_collation(result, pages)
 
+  // Every sheet of a ready page is either back or in its signer's packet, and never both.
+  claim every at, page in pages {
+    every person: Id {
+      if signs(person, page) {
+        page.back.has(person) != (result.get(person) is some(packet) and packet.has(at))
+      }
+    }
+  }
+
   var packets: Packets = Map()
   for at, page in pages {
     invariant is_collation(packets, pages[..at])
 
     :ready(chain) = page.status else continue
-    people = chain.people()
+    people = chain.people().filter(person => not page.back.has(person))
     for done, person in people {
       invariant has_every_page(packets, pages[..at]) and has_no_stray_page(packets, pages[..at + 1])
       invariant every earlier in people[..done] {

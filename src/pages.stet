@@ -3,12 +3,25 @@ import ./authority { Occasion }
 import ./chain { Chain, cannot_sign, each_line_has_its_own_person, hands, is_sound }
 import ./deal { Deal, Id, Party, Phrase, is_coherent }
 import ./holds
+import ./returns { Returns, is_listed }
 import ./search { DeadEnds, find_chain }
+import ./wording { word_block, word_page }
 
-pub data Page { document: Id, party: Id, roles: List<Phrase>, status: Status }
+pub data Page {
+  document: Id,
+  party: Id,
+  roles: List<Phrase>,
+  status: Status,
+  back: List<Id>,  // The signers whose sheets of this block have come back.
+}
+
 pub type Status = ready(Chain) | held(reasons: List<Text>)
 
 pub fn Page.is_held(self) -> Bool { @status is :held(_) }
+
+pub spec fn signs(person: Id, page: Page) -> Bool {
+  page.status is :ready(chain) and hands(chain).has(person)
+}
 
 spec fn has_role(parties: [Party], party: Id, role: Phrase) -> Bool {
   any entry in parties { entry.party == party and entry.roles.has(role) }
@@ -56,11 +69,21 @@ pub spec fn page_count(pages: [Page], document: Id, party: Id) -> Int {
 }
 
 // Returns the pages in the order of the documents, and then of their parties.
-pub fn all_pages(deal: Deal) -> List<Page> {
+pub fn all_pages(deal: Deal, returns: Returns = Returns.new()) -> List<Page> {
   proved require is_coherent(deal)
   claim every page in result { is_right(page, deal) }
   claim every id, document in deal.documents {
     every entry in document.parties { page_count(result, id, entry.party) == 1 }
+  }
+
+  // A sheet is back just if the list has its page's reference with its own signer.
+  claim every page in result {
+    every person: Id {
+      page.back.has(person)
+        == (signs(person, page)
+          and word_page(deal, page) is some(wording)
+          and is_listed(returns.lines, wording.reference, person))
+    }
   }
 
   var pages = List<Page>()
@@ -71,13 +94,13 @@ pub fn all_pages(deal: Deal) -> List<Page> {
         or every entry in document.parties { page_count(pages, done, entry.party) == 1 }
     }
 
-    pages.append(document_pages(deal, id))
+    pages.append(document_pages(deal, id, returns))
   }
 
   pages
 }
 
-fn document_pages(deal: Deal, id: Id) -> List<Page> {
+fn document_pages(deal: Deal, id: Id, returns: Returns) -> List<Page> {
   require deal.documents.has(id)
   proved require is_coherent(deal)
   claim every page in result { page.document == id and is_right(page, deal) }
@@ -101,7 +124,13 @@ fn document_pages(deal: Deal, id: Id) -> List<Page> {
       none => :held(holds.explain(deal, occasion, party, edit dead_ends))
     }
 
-    pages.push(Page { document: id, party, roles, status })
+    var back = List<Id>()
+    if status is :ready(chain) and not returns.lines.is_empty() {
+      reference = word_block(deal, id, party, roles, chain).reference
+      back = chain.people().filter(person => returns.has(reference, person))
+    }
+
+    pages.push(Page { document: id, party, roles, status, back })
   }
 
   pages

@@ -186,7 +186,7 @@ fn checklist_file(deal: Deal, pages: [Page], packets: Packets) -> Text {
   )
 }
 
-// Returns a row for each copy of the page that has to come back, or one that says why it's held up.
+// Returns a row for each signer's copy of the page, or one that says why it's held up.
 fn checklist_rows(deal: Deal, page: Page, item: Item) -> List<Html> {
   party = party_in_roles(deal, page)
   if page.status is :held(reasons) {
@@ -202,8 +202,13 @@ fn checklist_rows(deal: Deal, page: Page, item: Item) -> List<Html> {
 
   var rows = List<Html>()
   for row in item.rows {
+    (packet_page, box): (Text, Str) = match row.place {
+      :back => ("", "☑")
+      :in_packet(number) => ("{number}", "☐")
+    }
+
     rows.push("""
-      <tr><td>{party}</td><td>{full_name(deal, row.signer)}</td><td>{row.sheet_number}</td><td>{row.reference}</td><td>☐</td></tr>
+      <tr><td>{party}</td><td>{full_name(deal, row.signer)}</td><td>{packet_page}</td><td>{row.reference}</td><td>{box}</td></tr>
 
       """)
   }

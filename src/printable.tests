@@ -2,11 +2,12 @@ import ./deal { Document, Party }
 import ./model { model_pages, name_and_description }
 import ./packets { collate }
 import ./pages { all_pages }
+import ./returns { Returns }
 import ./samples { company_ids, deal_with, note, run_by, tangled_deal, two_of, varied_deals }
 import ./wording { word_page }
 
-fn files_for(deal: Deal) -> Map<Text, Text> {
-  pages = all_pages(deal)
+fn files_for(deal: Deal, back: Returns = Returns.new()) -> Map<Text, Text> {
+  pages = all_pages(deal, back)
   Map.of(all_files(deal, pages, collate(pages)), file => (file.name, file.contents))
 }
 
@@ -156,4 +157,24 @@ test "the checklist reads as the model says" (seed: u64) {
 
   expect sections[2..].map(section => Text(section.cut_text("</h2>").0)) == documents.keys()
   expect sections[2..].map(section => table_rows(section)) == documents.values()
+}
+
+test "a sheet that's back is ticked and in no packet, and the rest are numbered from 1" {
+  var deal = deal_with([("a", two_of(["ann", "bob"]))])
+  deal.documents["note"].parties.push(Party { party: "ann", roles: ["Holder"] })
+  [joint, own] = all_pages(deal).filter_map(page => word_page(deal, page)?.reference)
+    else panic("expected two ready pages")
+
+  files = files_for(deal, returns.parse("{joint} ann\n{own} bob"))
+  expect between(files["packet-ann.html"], "<small>", "</small>")
+    == ["Ref. {own}", "Packet for Ann, page 1 of 1"]
+  expect table_rows(files["checklist.html"]) == [
+    ["Bob", "packet-bob.html", "1", "☐", "☐"],
+    ["Ann", "packet-ann.html", "1", "☐", "☐"],
+    ["A LLC, as Maker", "Ann", joint, "☑"],
+    ["A LLC, as Maker", "Bob", "1", joint, "☐"],
+    ["Ann, as Holder", "Ann", "1", own, "☐"],
+  ]
+
+  expect files["checklist.html"].contains("<td>Ann</td><td></td><td>{joint}</td>")
 }

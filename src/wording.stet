@@ -106,13 +106,18 @@ pub fn word_page(deal: Deal, page: Page) -> Wording? {
   }
 
   :ready(chain) = page.status else return none
-  var heading: List<Text> = [deal.name_of(page.party)]
-  if deal.description_of(page.party) is some(description) { heading.push(description) }
-  heading.push("as {series(page.roles)}")
+  word_block(deal, page.document, page.party, page.roles, chain)
+}
 
-  lines = signature_lines(deal, page.party, chain, [])
-  footer = "[Signature Page to {deal.documents[page.document].title}]"
-  reference = "{page.document}/{page.party}/{fingerprint(deal, heading, lines, footer)}"
+// Words the page that a party would have if it signed by this chain.
+pub fn word_block(deal: Deal, document: Id, party: Id, roles: [Phrase], chain: Chain) -> Wording {
+  var heading: List<Text> = [deal.name_of(party)]
+  if deal.description_of(party) is some(description) { heading.push(description) }
+  heading.push("as {series(roles)}")
+
+  lines = signature_lines(deal, party, chain, [])
+  footer = "[Signature Page to {deal.documents[document].title}]"
+  reference = "{document}/{party}/{fingerprint(deal, heading, lines, footer)}"
   Wording { heading: with_commas(heading), lines, footer, reference }
 }
 
