@@ -67,3 +67,5 @@
 - A line of the list counts only if it has the reference of its page's block, and one of that block's
   signers. `status` lists every other line, repeats included.
 - A list of returns that isn't UTF-8 is unreadable. A byte-order mark at its start is ignored.
+- `status` writes its counts as `check` does, as in 1,000, but not its line numbers. It shows a control
+  character from the list as U+FFFD.

@@ -9,6 +9,7 @@ import ./packets { collate }
 import ./pages { all_pages }
 import ./plain_text
 import ./printable
+import ./progress { track }
 import ./returns { Returns }
 
 // Builds the signature pages for a deal, and a packet for each signer.
@@ -21,6 +22,7 @@ type Command =
   | check(deal: cli.File)                  // list who signs each page, and what's held up
   | show(deal: cli.File, document: Text?)  // print the signature pages, or one document's
   | build(deal: cli.File, Build)           // write the packets and the checklist
+  | status(deal: cli.File)                 // list what's complete, and whom to chase
 
 data Build {
   out: cli.File,  // a new or empty folder to put them in
@@ -31,7 +33,7 @@ Build is cli.Cli { out as "-o --out FOLDER" }
 
 type Failure = bad_input(List<Text>) | write_failed(Text)
 
-const held_up_code: u8 = 1
+const unfinished_code: u8 = 1
 const bad_input_code: u8 = 2
 const write_failed_code: u8 = 3
 
@@ -91,6 +93,13 @@ fn build(file: cli.File, returned: cli.File?, out: Path) -> Bool {
   pages.any(page => page.is_held())
 }
 
+fn status(file: cli.File, returned: cli.File?) -> Bool {
+  deal = read_deal(file)
+  progress = track(deal, read_returns(returned))
+  print(plain_text.status(deal, progress))
+  deal.documents.any((id, _) => not progress.complete.has(id))
+}
+
 // The folder appears whole or not at all. One that has files in it is refused, since an earlier
 // draft's packets could be sent by mistake if they stayed, and signed pages lost if they didn't.
 fn save_folder(folder: Path, files: [printable.File]) {
@@ -108,12 +117,13 @@ fn save_folder(folder: Path, files: [printable.File]) {
   }
 }
 
-// Each command returns whether any of its pages is held up.
+// Returns whether any of the command's pages is held up, or for `status`, still unsigned.
 fn run(options: Options) -> Bool {
   match options.command {
     :check(file) => check(file, options.returned)
     :show(file, document) => show(file, options.returned, document)
     :build(file, folder) => build(file, options.returned, folder.out.path())
+    :status(file) => status(file, options.returned)
   }
 }
 
@@ -132,6 +142,6 @@ fn report(failure: Failure) -> u8 {
 
 fn main() -> u8 {
   options = cli.read<Options>("packets") catch e { return cli.report(e) }
-  is_held_up = run(options) catch failure { return report(failure) }
-  if is_held_up { held_up_code } else { 0 }
+  is_unfinished = run(options) catch failure { return report(failure) }
+  if is_unfinished { unfinished_code } else { 0 }
 }

@@ -201,3 +201,145 @@ test "two builds at once never mix their packets" with scenarios {
     ])
   })
 }
+
+const quay: [u8] = embed "../examples/quay.json"
+
+fn with_quay(deal: [u8], back: Str, scene: fn()) {
+  files: [(Str, [u8])] = [("deal.json", deal), ("back.txt", back.bytes)]
+  scenarios.run(main, autostart: false, files: files, scene)
+}
+
+test "without a list, status awaits every sheet" with scenarios {
+  with_quay(quay, "", () => {
+    expect run_command("status deal.json") == CommandResult {
+      exit_code: 1,
+      stdout: """
+        Project Quay, to be signed on 2027-03-01
+
+        Loan Agreement: 0 of 2 signed
+        Advisory Agreement: 0 of 2 signed
+
+        Awaited from Ann Lee
+          loan/fund/9c1dbfd5 ann
+          advice/fund/50a8a198 ann
+
+        Awaited from Dana Ruiz
+          advice/dana/86c3008c dana
+
+        Awaited from Emile Roux
+          loan/bank/82abda09 emile
+
+        Awaited from Farah Khan
+          loan/bank/82abda09 farah
+
+        Documents complete: 0 of 2.
+
+        """,
+    }
+  })
+}
+
+test "status counts a sheet once, and says why other lines don't count" with scenarios {
+  back =
+    "# Monday's post\r\n  advice/fund/50a8a198 ann\r\nadvice/dana/86c3008c\tdana  # by courier\r\n"
+      + "\r\nloan/bank/82abda09 emile\r\nloan/bank/82abda09 emile\r\nloan/bank/82abda09 ann\r\n"
+      + "loan/fund/00000000 ann\r\nlease/fund/00000000 ann\r\n"
+
+  with_quay(quay, back, () => {
+    expect run_command("status deal.json --returned back.txt") == CommandResult {
+      exit_code: 1,
+      stdout: """
+        Project Quay, to be signed on 2027-03-01
+
+        Loan Agreement: 0 of 2 signed
+        Advisory Agreement: complete
+
+        Awaited from Ann Lee
+          loan/fund/9c1dbfd5 ann
+
+        Awaited from Farah Khan
+          loan/bank/82abda09 farah
+
+        Not counted
+          line 7: loan/bank/82abda09 ann (not its signer)
+          line 8: loan/fund/00000000 ann (another draft)
+          line 9: lease/fund/00000000 ann (no such page)
+
+        Documents complete: 1 of 2.
+
+        """,
+    }
+  })
+}
+
+test "a sheet doesn't count once the value is over its signer's limit" with scenarios {
+  back = """
+    loan/fund/9c1dbfd5 ann
+    loan/bank/82abda09 emile
+    loan/bank/82abda09 farah
+    advice/fund/50a8a198 ann
+    advice/dana/86c3008c dana
+    """
+
+  with_quay(quay.replace("900000", "1000000.01"), back, () => {
+    expect run_command("status deal.json --returned back.txt") == CommandResult {
+      exit_code: 1,
+      stdout: """
+        Project Quay, to be signed on 2027-03-01
+
+        Loan Agreement: 1 of 2 signed, 1 held up
+        Advisory Agreement: complete
+
+        Not counted
+          line 1: loan/fund/9c1dbfd5 ann (held up)
+
+        Documents complete: 1 of 2.
+
+        """,
+    }
+  })
+}
+
+test "one signature doesn't count where two are needed now" with scenarios {
+  back = """
+    loan/fund/9c1dbfd5 ann
+    loan/bank/ef29fe68 emile
+    """
+
+  with_quay(quay, back, () => {
+    expect run_command("status deal.json --returned back.txt") == CommandResult {
+      exit_code: 1,
+      stdout: """
+        Project Quay, to be signed on 2027-03-01
+
+        Loan Agreement: 1 of 2 signed
+        Advisory Agreement: 0 of 2 signed
+
+        Awaited from Ann Lee
+          advice/fund/50a8a198 ann
+
+        Awaited from Dana Ruiz
+          advice/dana/86c3008c dana
+
+        Awaited from Emile Roux
+          loan/bank/82abda09 emile
+
+        Awaited from Farah Khan
+          loan/bank/82abda09 farah
+
+        Not counted
+          line 2: loan/bank/ef29fe68 emile (another draft)
+
+        Documents complete: 0 of 2.
+
+        """,
+    }
+  })
+}
+
+test "a line with one word is refused, by its number" with scenarios {
+  with_quay(quay, "loan/fund/9c1dbfd5 ann\n\nloan/bank/82abda09\n", () => {
+    refused = run_command("{each("check", "status")} deal.json --returned back.txt")
+    expect refused.exit_code == 2 and refused.stdout == "" and refused.stderr.contains("line 3")
+  })
+}

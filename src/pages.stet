@@ -19,6 +19,10 @@ pub type Status = ready(Chain) | held(reasons: List<Text>)
 
 pub fn Page.is_held(self) -> Bool { @status is :held(_) }
 
+pub fn Page.is_signed(self) -> Bool {
+  @status is :ready(chain) and chain.people().all(person => @back.has(person))
+}
+
 pub spec fn signs(person: Id, page: Page) -> Bool {
   page.status is :ready(chain) and hands(chain).has(person)
 }

@@ -1,6 +1,8 @@
 import ./model { in_words, model_pages }
 import ./pages { all_pages }
-import ./samples { varied_deals }
+import ./progress { track }
+import ./returns
+import ./samples { deal_with, run_by, varied_deals }
 
 fn filled_lines(text: Str) -> List<Text> {
   text.lines().filter(line => not line.is_empty()).map(line => Text(line))
@@ -51,4 +53,27 @@ test "the pages read as the model says" (seed: u64) {
     expected.push("[Signature Page to {page.title}]")
     expect lines[..lines.size - 1] == expected and lines[lines.size - 1].starts_with("Ref. ")
   }
+}
+
+test "a line belongs to a page only if it begins with the document, the party and both slashes" {
+  back = returns.parse(
+    "note/a ann\nnote/a/ ann\nnote/a/b/c ann\nnote/ab/1 ann\n// \u{1b}[2J\nnote/a ann"
+  )
+  deal = deal_with([("a", run_by(["ann"]))])
+  expect status(deal, track(deal, back)).split_text("\n\n").list()[3] == """
+    Not counted
+      line 1: note/a ann (no such page)
+      line 2: note/a/ ann (another draft)
+      line 3: note/a/b/c ann (another draft)
+      line 4: note/ab/1 ann (no such page)
+      line 5: // \u{fffd}[2J (no such page)
+      line 6: note/a ann (no such page)
+    """
+}
+
+test "a deal with no documents has just a first and a last line" {
+  var deal = deal_with([("a", run_by(["ann"]))])
+  deal.documents.clear()
+  expect status(deal, track(deal, returns.parse("")))
+    == "Project Elm, to be signed on 2027-03-15\n\nDocuments complete: 0 of 0.\n"
 }

@@ -50,3 +50,10 @@ pub fn Returns.has(self, reference: Str, signer: Str) -> Bool {
 
   @signers.get(reference) is some(listed) and listed.has(signer)
 }
+
+// Returns the `document/party/` that begins a reference, or "" if it has fewer than two slashes.
+pub fn page_prefix(reference: Str) -> Str {
+  (document, some(rest)) = reference.cut('/') else return ""
+  (party, some(_)) = rest.cut('/') else return ""
+  reference[..document.size + party.size + 2]
+}
