@@ -62,6 +62,26 @@ pub spec fn is_sound(chain: Chain, id: Id, deal: Deal, occasion: Occasion) -> Bo
   }
 }
 
+// Says whether the records allow this chain, whoever is away.
+pub spec fn is_allowed(chain: Chain, id: Id, deal: Deal, occasion: Occasion) -> Bool {
+  match chain {
+    :person(signer) => signer == id and deal.people.has(id)
+    :alone(signer, link) => signer == id
+      and deal.companies.get(id) is some(company)
+      and is_empowered(link, id, company, occasion)
+      and is_allowed(link.chain, link.authority.signer, deal, occasion)
+      and is_enough_alone(company, link.authority, occasion)
+    :jointly(signer, first, second) => signer == id
+      and deal.companies.get(id) is some(company)
+      and is_empowered(first, id, company, occasion)
+      and is_allowed(first.chain, first.authority.signer, deal, occasion)
+      and is_empowered(second, id, company, occasion)
+      and is_allowed(second.chain, second.authority.signer, deal, occasion)
+      and first.authority.signer != second.authority.signer
+      and share_nobody(first.chain, second.chain)
+  }
+}
+
 // The records give `id` no way at all to sign.
 pub spec fn cannot_sign(id: Id, deal: Deal, occasion: Occasion) -> Bool {
   every chain: Chain { not is_sound(chain, id, deal, occasion) }

@@ -343,3 +343,96 @@ test "a line with one word is refused, by its number" with scenarios {
     expect refused.exit_code == 2 and refused.stdout == "" and refused.stderr.contains("line 3")
   })
 }
+
+test "when the signing slips a week, the signed pages are kept" with scenarios {
+  back = """
+    loan/fund/9c1dbfd5 ann
+    loan/bank/82abda09 emile
+    loan/bank/82abda09 farah
+    advice/fund/50a8a198 ann
+    advice/dana/86c3008c dana
+    """
+
+  with_quay(quay.replace("2027-03-01", "2027-03-08"), back, () => {
+    expect run_command("status deal.json --returned back.txt") == CommandResult {
+      stdout: """
+        Project Quay, to be signed on 2027-03-08
+
+        Loan Agreement: complete
+        Advisory Agreement: complete
+
+        Documents complete: 2 of 2.
+
+        """,
+    }
+  })
+}
+
+test "a block with nothing missing is kept first, and then the one that's listed last"
+    with scenarios {
+  back = """
+    loan/bank/82abda09 emile
+    loan/bank/82abda09 farah
+    loan/bank/0b1e1860 gus
+    loan/fund/c8064acb bo
+    loan/fund/9c1dbfd5 ann
+    advice/fund/50a8a198 ann
+    advice/fund/e4f2841f bo
+    """
+
+  with_quay(quay.replace("2027-03-01", "2027-03-08"), back, () => {
+    expect run_command("status deal.json --returned back.txt") == CommandResult {
+      exit_code: 1,
+      stdout: """
+        Project Quay, to be signed on 2027-03-08
+
+        Loan Agreement: complete
+        Advisory Agreement: 1 of 2 signed, 1 held up
+
+        Not counted
+          line 3: loan/bank/0b1e1860 gus (another draft)
+          line 4: loan/fund/c8064acb bo (another draft)
+          line 6: advice/fund/50a8a198 ann (another draft)
+
+        Documents complete: 1 of 2.
+
+        """,
+    }
+  })
+}
+
+test "a pair is kept though it was reordered, one would do, and the one who signed is away"
+    with scenarios {
+  deal = quay
+    .replace("2027-03-01", "2027-03-08")
+    .replace("900000", "400000")
+    .replace(`"Emile Roux"`, `"Emile Roux", "away": [{}]`)
+    .replace(`"signer": "gus"`, `"signer": "first"`)
+    .replace(`"signer": "farah"`, `"signer": "gus"`)
+    .replace(`"signer": "first"`, `"signer": "farah"`)
+  back = """
+    loan/bank/82abda09 emile
+    advice/fund/50a8a198 ann
+    advice/dana/86c3008c dana
+    """
+
+  with_quay(deal, back, () => {
+    expect run_command("build deal.json --returned back.txt --out out") == CommandResult {
+      stdout: """
+        Project Quay, to be signed on 2027-03-08
+
+        Loan Agreement
+          Quay Fund LP, as Borrower: Bo Marsh
+          Northgate Bank plc, as Lender: Emile Roux and Farah Khan
+
+        Advisory Agreement
+          Quay Fund LP, as Client: Ann Lee
+          Dana Ruiz, as Adviser: Dana Ruiz
+
+        4 pages: 4 ready, 0 held up.
+        Wrote 2 packets and the checklist.
+
+        """,
+    }
+  })
+}

@@ -3,9 +3,10 @@ import ./authority { Occasion }
 import ./chain { Chain, cannot_sign, each_line_has_its_own_person, hands, is_sound }
 import ./deal { Deal, Id, Party, Phrase, is_coherent }
 import ./holds
+import ./kept { Slot }
 import ./returns { Returns, is_listed }
 import ./search { DeadEnds, find_chain }
-import ./wording { word_block, word_page }
+import ./wording { word_page }
 
 pub data Page {
   document: Id,
@@ -123,21 +124,21 @@ fn document_pages(deal: Deal, id: Id, returns: Returns) -> List<Page> {
 
     invariant every done, _ in by_party { _rest.has(done) or page_count(pages, id, done) == 1 }
 
-    status: Status = match find_chain(deal, occasion, party, edit dead_ends) {
-      some(chain) => :ready(chain)
-      none => :held(holds.explain(deal, occasion, party, edit dead_ends))
-    }
-
-    var back = List<Id>()
-    if status is :ready(chain) and not returns.lines.is_empty() {
-      reference = word_block(deal, id, party, roles, chain).reference
-      back = chain.people().filter(person => returns.has(reference, person))
-    }
-
-    pages.push(Page { document: id, party, roles, status, back })
+    pages.push(fill(Slot { deal, occasion, party, roles }, returns, edit dead_ends))
   }
 
   pages
+}
+
+fn fill(slot: Slot, returns: Returns, edit dead_ends: DeadEnds) -> Page {
+  preferred = find_chain(slot.deal, slot.occasion, slot.party, edit dead_ends)
+  status: Status = match slot.kept_block(preferred, returns) else preferred {
+    some(chain) => :ready(chain)
+    none => :held(holds.explain(slot.deal, slot.occasion, slot.party, edit dead_ends))
+  }
+
+  back: List<Id> = if status is :ready(chain) { slot.signers_back(chain, returns) } else { [] }
+  Page { document: slot.occasion.document_id, party: slot.party, roles: slot.roles, status, back }
 }
 
 fn roles_by_party(parties: [Party]) -> Map<Id, List<Phrase>> {

@@ -1,5 +1,5 @@
 // How far the signing has come: what's complete, what's awaited, and which returns are of no use.
-import ./chain { hands, is_sound }
+import ./chain { hands, is_allowed }
 import ./authority { Occasion }
 import ./deal { Deal, Id, is_coherent }
 import ./pages { Page, all_pages }
@@ -34,7 +34,7 @@ pub fn track(deal: Deal, returns: Returns) -> Progress {
         page.document == id
           and page.party == entry.party
           and page.status is :ready(chain)
-          and is_sound(chain, entry.party, deal, Occasion {
+          and is_allowed(chain, entry.party, deal, Occasion {
             document_id: id,
             document,
             date: deal.signing_date,

@@ -5,7 +5,8 @@ pub data Line { number: Size, reference: Text, signer: Text }
 
 pub type Returns {
   pub readonly lines: List<Line> = [],
-  signers: Map<Text, Set<Text>> = Map(),  // By reference.
+  signers: Map<Text, Set<Text>> = Map(),      // By reference.
+  references: Map<Text, List<Text>> = Map(),  // By the `document/party/` that they begin with.
 }
   claim every reference: Text {
     every signer: Text {
@@ -42,6 +43,7 @@ pub fn parse(text: Str) -> Returns {
 
 fn Returns.add(edit self, take line: Line) {
   @signers.get_or_insert(line.reference, Set()).add(line.signer)
+  @references.get_or_insert(page_prefix(line.reference), []).push(line.reference)
   @lines.push(line)
 }
 
@@ -49,6 +51,12 @@ pub fn Returns.has(self, reference: Str, signer: Str) -> Bool {
   claim result == is_listed(@lines, reference, signer)
 
   @signers.get(reference) is some(listed) and listed.has(signer)
+}
+
+// Lists each of one page's references once, starting from the end of the list.
+pub fn Returns.latest_references(self, document: Str, party: Str) -> List<Text> {
+  in_order = @references.get("{document}/{party}/") else return []
+  Set.of(in_order.reversed()).keys()
 }
 
 // Returns the `document/party/` that begins a reference, or "" if it has fewer than two slashes.

@@ -1,0 +1,137 @@
+// Finds the block that a page keeps because it has been signed. A reference ends in a hash, so the
+// only way back to its block is to word each one that it could be, and compare.
+import ./authority {
+  Occasion, is_authorized, is_available, is_present, needs_second_signature, refusal,
+}
+import ./chain { Chain, Link, hands, involves, is_allowed, is_empowered, is_sound }
+import ./deal { Authority, Company, Deal, Id, Phrase }
+import ./returns { Returns, is_listed }
+import ./wording { word_block }
+
+// A page whose block is still to be chosen.
+pub data Slot { deal: read Deal, occasion: read Occasion, party: Id, roles: [Phrase] }
+
+// Lists the signers of this block whose sheets are back.
+pub fn Slot.signers_back(self, chain: Chain, returns: Returns) -> List<Id> {
+  if returns.lines.is_empty() { return [] }
+  reference = @reference(chain)
+  chain.people().filter(person => returns.has(reference, person))
+}
+
+fn Slot.reference(self, chain: Chain) -> Text {
+  word_block(@deal, @occasion.document_id, @party, @roles, chain).reference
+}
+
+// `preferred` is the block that the page would have if nothing were back.
+pub fn Slot.kept_block(self, preferred: Chain?, returns: Returns) -> Chain? {
+  references = returns.latest_references(@occasion.document_id, @party)
+  if references.is_empty() { return none }
+  preferred_reference = preferred.map(chain => @reference(chain))
+  for missing in 0..=1 {
+    for reference in references {
+      // Most sheets are of the preferred block, and those need no search.
+      candidates: List<Chain> = if preferred is some(chain) and preferred_reference == reference {
+        [copy chain]
+      } else {
+        var dead_ends = Set<Id>()
+        Recall {
+          deal: @deal,
+          occasion: @occasion,
+          returns,
+          reference,
+          may_lack_one: missing == 1,
+        }.chains(@party, [], edit dead_ends)
+      }
+
+      for chain in candidates {
+        people = chain.people()
+        back = people.count(person => returns.has(reference, person))
+        if back > 0 and back + missing == people.size and @reference(chain) == reference {
+          return chain
+        }
+      }
+    }
+  }
+
+  none
+}
+
+// A search for the blocks that one reference could stand for.
+data Recall {
+  deal: read Deal,
+  occasion: read Occasion,
+  returns: read Returns,
+  reference: Str,
+  may_lack_one: Bool,  // One signer needn't be listed with the reference, if they aren't away.
+}
+
+// Lists every way for `id` to sign without the companies on the path. The dead ends are companies
+// that have none.
+fn Recall.chains(self, id: Id, path: [Id], edit dead_ends: Set<Id>) -> List<Chain> {
+  if path.has(id) or dead_ends.has(id) { return [] }
+  if @deal.people.get(id) is some(person) {
+    can_sign =
+      @returns.has(@reference, id) or (@may_lack_one and is_available(person, @occasion.date))
+    return if can_sign { [:person(id)] } else { [] }
+  }
+
+  company = @deal.companies[id]
+  known_dead_ends = dead_ends.size
+  below = path + [id]
+  var links = List<Link>()
+  for authority in usable_records(company, @occasion) {
+    for chain in take @chains(authority.signer, below, edit dead_ends) {
+      links.push(Link { authority, chain })
+    }
+  }
+
+  var found = @pairs(id, links)
+  for link in take links {
+    if not needs_second_signature(company, link.authority, @occasion) {
+      found.push(:alone(id, link))
+    }
+  }
+
+  if found.is_empty() {
+    dead_ends.add(id)
+  } else {
+    // A company below this one may have failed only because it led back here.
+    while dead_ends.size > known_dead_ends {
+      dead_ends.swap_remove(dead_ends.key_at(dead_ends.size - 1))
+    }
+  }
+
+  found
+}
+
+// Pairs the links in both orders, even where one would do. One side has to have all its sheets
+// back.
+fn Recall.pairs(self, id: Id, links: [Link]) -> List<Chain> {
+  people = links.map(link => link.chain.people())
+  is_signed = people.map(side => side.all(person => @returns.has(@reference, person)))
+  var pairs = List<Chain>()
+  for at, one in links {
+    if not is_signed[at] { continue }
+    for other_at, other in links {
+      if one.authority.signer == other.authority.signer { continue }
+      if people[at].any(person => people[other_at].has(person)) { continue }
+      pairs.push(:jointly(id, one, other))
+      if not is_signed[other_at] { pairs.push(:jointly(id, other, one)) }
+    }
+  }
+
+  pairs
+}
+
+// Lists the records that cover the occasion. Those with the same signer and title read the same on
+// a page, so it takes just one of them, and if it can, one that isn't for a joint signer.
+fn usable_records(company: Company, occasion: Occasion) -> List<Authority> {
+  var by_words = Map<(Id, Phrase), Authority>()
+  for record in company.signers {
+    if refusal(record, occasion) is not none { continue }
+    words = (record.signer, record.title)
+    if not record.jointly or not by_words.has(words) { by_words[words] = record }
+  }
+
+  by_words.values()
+}
