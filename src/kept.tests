@@ -1,6 +1,9 @@
 import ./deal { Period }
-import ./pages { Page, all_pages }
-import ./samples { company_with, deal_with, director, march, run_by, two_of }
+import ./model { model_pages }
+import ./pages { all_pages }
+import ./samples {
+  as_returns, company_with, deal_with, director, draw_returns, march, run_by, two_of, varied_deals,
+}
 import ./wording { word_page }
 
 // Lists the sheets that these people were sent for the note, when the records were these.
@@ -89,4 +92,45 @@ test "forty companies that all sign for each other don't stall the search for a 
 
   preferred = tangle + [("a", run_by(["c0"]))]
   expect signers(preferred, sheets(["bob"], preferred)) == "bob ✓"
+}
+
+test "each page has the block that a search of every possibility gives it" (seed: u64) {
+  for deal in varied_deals(seed, 3) {
+    back = draw_returns(deal, seed)
+    pages = all_pages(deal, as_returns(back))
+    for at, expected in model_pages(deal, back) {
+      expect (word_page(deal, pages[at])?.reference else "") == expected.reference
+      expect pages[at].back == expected.lines
+        .map(line => line.person)
+        .filter(person => back.has((expected.reference, person)))
+    }
+  }
+}
+
+test "once the awaited sheets come back, nobody is asked for any more" (seed: u64) {
+  deal = varied_deals(seed, 1)[0]
+  var back = draw_returns(deal, seed)
+  before = all_pages(deal, as_returns(back))
+  for page in before {
+    wording = word_page(deal, page) else continue
+    for line in wording.lines {
+      if not page.back.has(line.person) { back.push((wording.reference, line.person)) }
+    }
+  }
+
+  for at, page in all_pages(deal, as_returns(back)) {
+    expect page.status == before[at].status and (page.is_signed() or page.is_held())
+  }
+}
+
+test "a signed page stays signed, whoever goes away or is preferred" (seed: u64) {
+  var deal = copy varied_deals(seed, 1)[0]
+  back = as_returns(draw_returns(deal, seed))
+  before = all_pages(deal, back)
+  for _, edit person in deal.people { person.away = [Period {}] }
+  for _, edit company in deal.companies { company.signers.reverse() }
+  for at, page in all_pages(deal, back) {
+    expect page.is_signed() == before[at].is_signed()
+    if page.is_signed() { expect word_page(deal, page) == word_page(deal, before[at]) }
+  }
 }

@@ -1,5 +1,7 @@
 // A slow model of the rules, written from README.md and NOTES.md. It calls none of the program's
 // functions, so that one slip can't change both.
+import codec
+import sha256
 import time
 import ./chain { Chain, Link }
 import ./deal { Authority, Company, Deal, Id, Period, Scope }
@@ -86,8 +88,63 @@ fn keep_if_new(edit ways: List<Way>, chain: Chain, people: [Id]) {
   if not ways.any(way => way.people == people) { ways.push(Way { chain, people }) }
 }
 
-// A page as its reader should see it. One that's held up has no lines.
+// Lists every block that the records allow, whoever is away. Any two signers make a pair, in either
+// order.
+fn Model.blocks(self, id: Id, above: [Id] = []) -> List<Way> {
+  if above.has(id) { return [] }
+  company = @deal.companies.get(id) else return [Way { chain: :person(id), people: [id] }]
+  records = company.signers.filter(record => @is_covered_by(record))
+  options = records.map(record => @blocks(record.signer, above + [id]))
+  var blocks = List<Way>()
+  for at, record in records {
+    for left in options[at] {
+      first = Link { authority: record, chain: left.chain }
+      if not @needs_two(company, record) {
+        blocks.push(Way { chain: :alone(id, first), people: left.people })
+      }
+
+      for other_at, other in records {
+        if other.signer == record.signer { continue }
+        for right in options[other_at] {
+          if left.people.any(person => right.people.has(person)) { continue }
+          second = Link { authority: other, chain: right.chain }
+          blocks.push(Way {
+            chain: :jointly(id, first, second),
+            people: (left.people + right.people).sorted(),
+          })
+        }
+      }
+    }
+  }
+
+  blocks
+}
+
+// A line of the list of returns, as a reference and a signer.
+pub type Returned = (Text, Text)
+
+// Returns the chain that the party's page has, given what's back, or none if it's held up.
+fn Model.choice(self, party: Id, back: [Returned]) -> Chain? {
+  var kept = List<(Bool, Int, Chain)>()
+  if back.any(line => line.0.starts_with("{@document}/{party}/")) {
+    for block in @blocks(party) {
+      reference = @page(party, block.chain).reference
+      missing = block.people.filter(person => not back.has((reference, person)))
+      if missing.size == block.people.size or missing.size > 1 { continue }
+      if missing.any(person => @is_away(person)) { continue }
+      place = back.find_last_where(line => line.0 == reference) else panic("a sheet is back")
+      kept.push((missing.is_empty(), place, block.chain))
+    }
+  }
+
+  if kept.max_by(entry => (entry.0, entry.1)) is some(best) { return best.2 }
+  @ways(party).first()?.chain
+}
+
+// A page as its reader should see it. One that's held up has no lines and no reference.
 pub data ModelPage {
+  prefix: Text,
+  reference: Text,
   title: Text,
   party: Text,
   roles: Text,
@@ -97,25 +154,39 @@ pub data ModelPage {
 
 pub data ModelLine { person: Id, words: List<Text> }
 
-pub fn model_pages(deal: Deal) -> List<ModelPage> {
+pub fn model_pages(deal: Deal, back: [Returned] = []) -> List<ModelPage> {
   var pages = List<ModelPage>()
   for id, document in deal.documents {
     for party in Set.of(document.parties.map(entry => entry.party)) {
-      entries = document.parties.filter(entry => entry.party == party)
-      roles = in_words(Set.of(entries.flat_map(entry => entry.roles)).keys())
-      names = name_and_description(party, deal)
-      ways = Model { deal, document: id }.ways(party)
-      pages.push(ModelPage {
-        title: document.title,
-        party: names[0],
-        roles,
-        heading: names.map(name => "{name},") + ["as {roles}"],
-        lines: if ways.first() is some(way) { model_lines(way.chain, party, deal) } else { [] },
-      })
+      model = Model { deal, document: id }
+      pages.push(model.page(party, model.choice(party, back)))
     }
   }
 
   pages
+}
+
+pub fn Model.page(self, party: Id, chain: Chain?) -> ModelPage {
+  document = @deal.documents[@document]
+  entries = document.parties.filter(entry => entry.party == party)
+  roles = in_words(Set.of(entries.flat_map(entry => entry.roles)).keys())
+  names = name_and_description(party, @deal)
+  lines: List<ModelLine> = if chain is some(block) { model_lines(block, party, @deal) } else { [] }
+
+  // References are on paper already, so what goes into the hash can never change.
+  var hashed = "{@deal.name}\n[Signature Page to {document.title}]\n{names.join("\n")}\nas {roles}"
+  for line in lines { hashed.add("\n\n{line.person}\n{line.words.join("\n")}") }
+
+  prefix = "{@document}/{party}/"
+  ModelPage {
+    prefix,
+    reference: if lines.is_empty() { "" } else { prefix + codec.hex(sha256.sha256(hashed))[..8] },
+    title: document.title,
+    party: names[0],
+    roles,
+    heading: names.map(name => "{name},") + ["as {roles}"],
+    lines,
+  }
 }
 
 fn model_lines(chain: Chain, party: Id, deal: Deal) -> List<ModelLine> {

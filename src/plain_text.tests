@@ -2,7 +2,7 @@ import ./model { in_words, model_pages }
 import ./pages { all_pages }
 import ./progress { track }
 import ./returns
-import ./samples { deal_with, run_by, varied_deals }
+import ./samples { as_returns, deal_with, draw_returns, run_by, varied_deals }
 
 fn filled_lines(text: Str) -> List<Text> {
   text.lines().filter(line => not line.is_empty()).map(line => Text(line))
@@ -76,4 +76,46 @@ test "a deal with no documents has just a first and a last line" {
   deal.documents.clear()
   expect status(deal, track(deal, returns.parse("")))
     == "Project Elm, to be signed on 2027-03-15\n\nDocuments complete: 0 of 0.\n"
+}
+
+test "the status reads as the model says" (seed: u64) {
+  deal = varied_deals(seed, 1)[0]
+  back = draw_returns(deal, seed)
+  pages = model_pages(deal, back)
+  var expected: List<Text> = ["Project Elm, to be signed on 2027-03-15"], complete = 0
+  for _, document in deal.documents {
+    own = pages.filter(page => page.title == document.title)
+    held = own.count(page => page.lines.is_empty())
+    signed =
+      own.count(page => page.lines.all(line => back.has((page.reference, line.person)))) - held
+    var state = "{signed} of 10 signed"
+    if held > 0 { state.add(", {held} held up") }
+    if signed == 10 { complete += 1 }
+    expected.push("{document.title}: {if signed == 10 { "complete" } else { state }}")
+  }
+
+  for id, person in deal.people {
+    for page in pages {
+      if page.lines.any(line => line.person == id) and not back.has((page.reference, id)) {
+        expected.push_unique("Awaited from {person.name}")
+        expected.push("  {page.reference} {id}")
+      }
+    }
+  }
+
+  for at, (reference, signer) in back {
+    reason = match pages.first_where(page => reference.starts_with(page.prefix)) {
+      none => "no such page"
+      some(page) if page.lines.is_empty() => "held up"
+      some(page) if page.reference != reference => "another draft"
+      some(page) if page.lines.all(line => line.person != signer) => "not its signer"
+      some(_) => continue
+    }
+
+    expected.push_unique("Not counted")
+    expected.push("  line {at + 1}: {reference} {signer} ({reason})")
+  }
+
+  expected.push("Documents complete: {complete} of 3.")
+  expect filled_lines(status(deal, track(deal, as_returns(back)))) == expected
 }

@@ -3,7 +3,10 @@ import ./model { model_pages, name_and_description }
 import ./packets { collate }
 import ./pages { all_pages }
 import ./returns { Returns }
-import ./samples { company_ids, deal_with, note, run_by, tangled_deal, two_of, varied_deals }
+import ./samples {
+  as_returns, company_ids, deal_with, draw_returns, note, run_by, tangled_deal, two_of,
+  varied_deals,
+}
 import ./wording { word_page }
 
 fn files_for(deal: Deal, back: Returns = Returns.new()) -> Map<Text, Text> {
@@ -91,17 +94,19 @@ fn table_rows(html: Str) -> List<List<Text>> {
 
 test "each packet reads as the model says, and marks only its signer's lines" (seed: u64) {
   deal = varied_deals(seed, 1)[0]
-  files = files_for(deal)
-  pages = all_pages(deal)
-  expected = model_pages(deal)
+  back = each([], draw_returns(deal, seed))
+  files = files_for(deal, as_returns(back))
+  expected = model_pages(deal, back)
   for id, person in deal.people {
-    count = expected.count(page => page.lines.any(line => line.person == id))
+    awaited = expected.filter(
+      page => page.lines.any(line => line.person == id) and not back.has((page.reference, id))
+    )
+    count = awaited.size
     expect files.has("packet-{id}.html") == (count > 0)
     html = files.get("packet-{id}.html") else continue
 
     var cover = List<List<Text>>(), sheets = List<List<Text>>()
-    for at, page in expected {
-      if not page.lines.any(line => line.person == id) { continue }
+    for page in awaited {
       var sheet = page.heading
       for line in page.lines {
         if line.person == id { sheet.push("Sign here ►") }
@@ -111,7 +116,7 @@ test "each packet reads as the model says, and marks only its signer's lines" (s
 
       number = sheets.size + 1
       sheet.push("[Signature Page to {page.title}]")
-      sheet.push("Ref. {word_page(deal, pages[at])?.reference else ""}")
+      sheet.push("Ref. {page.reference}")
       sheet.push("Packet for {person.name}, page {number} of {count}")
       sheets.push(sheet)
       cover.push(["{number}", page.title, "{page.party}, as {page.roles}"])
@@ -129,9 +134,11 @@ test "each packet reads as the model says, and marks only its signer's lines" (s
 
 test "the checklist reads as the model says" (seed: u64) {
   deal = varied_deals(seed, 1)[0]
-  pages = all_pages(deal)
+  back = each([], draw_returns(deal, seed))
+  pages = all_pages(deal, as_returns(back))
+  expected = model_pages(deal, back)
   var sent = Map<Id, Int>(), documents = Map<Text, List<List<Text>>>()
-  for at, page in model_pages(deal) {
+  for at, page in expected {
     edit rows = documents.get_or_insert(page.title, [])
     party = "{page.party}, as {page.roles}"
     if pages[at].status is :held(reasons) {
@@ -139,15 +146,18 @@ test "the checklist reads as the model says" (seed: u64) {
     }
 
     for line in page.lines {
-      sent.increment(line.person)
       signer = name_and_description(line.person, deal).join(", ")
-      reference = word_page(deal, pages[at])?.reference else ""
-      rows.push([party, signer, "{sent[line.person]}", reference, "☐"])
+      if back.has((page.reference, line.person)) {
+        rows.push([party, signer, page.reference, "☑"])
+      } else {
+        sent.increment(line.person)
+        rows.push([party, signer, "{sent[line.person]}", page.reference, "☐"])
+      }
     }
   }
 
-  sections = files_for(deal)["checklist.html"].split_text("<h2>").list()
-  held = model_pages(deal).count(page => page.lines.is_empty())
+  sections = files_for(deal, as_returns(back))["checklist.html"].split_text("<h2>").list()
+  held = expected.count(page => page.lines.is_empty())
   expect between(sections[0], "<p>", "</p>")[0]
     == "Project Elm, to be signed on 2027-03-15. 30 pages: {30 - held} ready, {held} held up."
   expect table_rows(sections[1]) == sent.map((id, count) => {

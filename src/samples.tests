@@ -2,9 +2,12 @@
 import random
 import time
 import ./authority { Occasion }
+import ./chain { Chain, Link }
 import ./deal {
   Amount, Authority, Company, Deal, Document, Id, Party, Period, Person, Scope, TwoSignatureRule,
 }
+import ./model { Model, Returned }
+import ./returns { Returns }
 
 pub fn march(day: Int) -> time.Date { time.Date.of(2027, 3, day) else panic("no such day") }
 
@@ -190,4 +193,58 @@ pub fn crowded_deal(edit rng: random.Rng) -> Deal {
   var deal = deal_with(companies)
   for id in people { deal.people[id] = Person { name: id } }
   deal
+}
+
+// Draws a list of returns for the deal. A page may have sheets of several blocks, including the one
+// that's preferred and some that no draft could have had. Some lines are repeated or mistaken.
+pub fn draw_returns(deal: Deal, seed: u64) -> List<Returned> {
+  var rng = random.new(seed +% 1), back: List<Returned> = [("deed/a/00000000", "ann")]
+  people = deal.people.keys()
+  for id, document in deal.documents {
+    model = Model { deal, document: id }
+    for entry in document.parties {
+      for _ in 0..rng.below(5) {
+        chain = if rng.below(6) == 0 {
+          model.ways(entry.party).first()?.chain
+        } else {
+          draw_chain(deal, entry.party, 4, edit rng)
+        }
+
+        page = model.page(entry.party, chain)
+        for line in page.lines {
+          if rng.below(4) > 0 { back.push((page.reference, line.person)) }
+          if rng.below(8) == 0 { back.push((page.reference, people[rng.below(people.size)])) }
+        }
+      }
+    }
+  }
+
+  rng.shuffle(edit back)
+  back
+}
+
+// Follows one or two of each company's records, whatever they allow, to at most this depth.
+fn draw_chain(deal: Deal, id: Id, depth: Int, edit rng: random.Rng) -> Chain? {
+  company = deal.companies.get(id) else return :person(id)
+  if depth == 0 { return none }
+  var records = copy company.signers, links = List<Link>()
+  rng.shuffle(edit records)
+  for authority in records.first_items(1 + rng.below(2)) {
+    links.push(Link {
+      authority,
+      chain: try draw_chain(deal, authority.signer, depth - 1, edit rng),
+    })
+  }
+
+  match links {
+    [only] => :alone(id, only)
+    [first, second] => :jointly(id, first, second)
+    else => none
+  }
+}
+
+pub fn as_returns(back: [Returned]) -> Returns {
+  returns.parse(back.map(((reference, signer)) => "{reference} {signer}\n").join("")) catch _ {
+    panic("each line has two words")
+  }
 }
