@@ -53,6 +53,8 @@
 - A hold gives one obstacle for each record of the party, and of each company below it that has no way
   to sign. Where two signers need the same person, it also lists the records below them that can't be
   used, or not alone, since mending one may free that person. The list doesn't say which will.
+- A hold also names any other absence or record that alone keeps a signed block from being kept. That
+  can only add a line if a sheet of that page is back from someone who's away.
 - People who are parties sign for themselves. Nobody can sign for them while they're away.
 - Pages follow the order of the documents and their parties. A role that's repeated is named once.
 - A page keeps a block, whoever is preferred now, if all of these hold. Other pages are chosen as if

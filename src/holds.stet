@@ -5,6 +5,8 @@ import ./authority {
 }
 import ./chain { Chain, Link, cannot_sign, involves, is_sound }
 import ./deal { Authority, Deal, Id, is_coherent, is_known }
+import ./kept { Cure, Slot }
+import ./returns { Returns }
 import ./search { DeadEnds, find_chain }
 
 type Reason = party_away(Id) | no_signers(company: Id) | record(company: Id, Authority, Obstacle)
@@ -79,22 +81,60 @@ fn Reason.line(self, deal: Deal) -> Text {
   }
 }
 
-// Returns a line for each record in the way.
-pub fn explain(deal: Deal, occasion: Occasion, party: Id, edit dead_ends: DeadEnds) -> List<Text> {
-  proved require is_coherent(deal) and dead_ends.are_true(deal, occasion)
-  proved require is_known(party, deal) and cannot_sign(party, deal, occasion)
-  claim dead_ends.are_true(deal, occasion)
-  claim not result.is_empty()
-
-  find_reasons(deal, occasion, party, edit dead_ends).map(reason => reason.line(deal))
+// Lists what a reader of this reason could try mending.
+fn Reason.cures(self) -> List<Cure> {
+  match self {
+    :party_away(id) => [:absence(id)]
+    :no_signers(_) => []
+    :record(id, record, :away) => [:absence(record.signer), :limits(id, record)]
+    :record(id, record, _) => [:limits(id, record)]
+  }
 }
 
-data Explanation { reasons: List<Reason> = [], companies_seen: Set<Id> = Set() }
+// Returns a line for each record in the way.
+pub fn explain(slot: Slot, returns: Returns, edit dead_ends: DeadEnds) -> List<Text> {
+  proved require is_coherent(slot.deal) and dead_ends.are_true(slot.deal, slot.occasion)
+  proved require is_known(slot.party, slot.deal)
+    and cannot_sign(slot.party, slot.deal, slot.occasion)
+  claim dead_ends.are_true(slot.deal, slot.occasion)
+  claim not result.is_empty()
+
+  var reasons =
+    find_reasons(slot.deal, slot.occasion, slot.party, is_thorough: false, edit dead_ends)
+
+  // Nobody can stand in on a block that has the sheet of someone who's away. So a record that
+  // otherwise makes no difference may be all that keeps that block from releasing the page.
+  if slot.has_sheet_from_someone_away(returns) {
+    var named = reasons.flat_map(reason => reason.cures())
+    for reason in find_reasons(
+      slot.deal,
+      slot.occasion,
+      slot.party,
+      is_thorough: true,
+      edit dead_ends,
+    ) {
+      cures = reason.cures()
+      if cures.any(
+        cure => not named.has(cure) and slot.kept_block(none, returns, cure) is not none
+      ) {
+        reasons.push(reason)
+        named.extend(cures)
+      }
+    }
+  }
+
+  prove every reason in reasons { reason.is_true(slot.deal, slot.occasion) }
+  reasons.map(reason => reason.line(slot.deal))
+}
+
+// A thorough explanation goes on to every company that the usable records lead to.
+data Explanation { is_thorough: Bool, reasons: List<Reason> = [], companies_seen: Set<Id> = Set() }
 
 fn find_reasons(
   deal: Deal,
   occasion: Occasion,
   party: Id,
+  is_thorough: Bool,
   edit dead_ends: DeadEnds,
 ) -> List<Reason> {
   proved require is_coherent(deal) and dead_ends.are_true(deal, occasion)
@@ -107,7 +147,7 @@ fn find_reasons(
     return [:party_away(party)]
   }
 
-  var explanation = Explanation {}
+  var explanation = Explanation { is_thorough }
   explanation.add_company(deal, occasion, [party], is_stuck: true, edit dead_ends)
   explanation.reasons
 }
@@ -156,7 +196,7 @@ fn Explanation.add_company(
 
   // If two signers can each sign and their company still can't, they need the same person. Then
   // whatever keeps other people from stepping in for them is in the way too, however far down.
-  if is_stuck and able.size < 2 { return }
+  if is_stuck and able.size < 2 and not @is_thorough { return }
   for signer in able {
     if deal.companies.has(signer) {
       @add_company(deal, occasion, path + [signer], is_stuck: false, edit dead_ends)

@@ -1,15 +1,16 @@
 import random
 import ./deal { Company, Period }
-import ./model { Model, name_and_description }
+import ./model { Model, Returned, model_pages, name_and_description }
 import ./pages { all_pages }
 import ./samples {
-  company_ids, company_with, crowded_deal, deal_with, director, march, note, run_by, tangled_deal,
-  two_of, varied_deals,
+  as_returns, company_ids, company_with, crowded_deal, deal_with, director, march, note, run_by,
+  tangled_deal, two_of, varied_deals,
 }
 
 fn why_held(party: Id, companies: [(Id, Company)], occasion: Occasion = note()) -> Text {
   var dead_ends = DeadEnds.new()
-  explain(deal_with(companies), occasion, party, edit dead_ends).join("\n")
+  deal = deal_with(companies)
+  explain(Slot { deal, occasion, party, roles: [] }, Returns.new(), edit dead_ends).join("\n")
 }
 
 test "a party who is away" {
@@ -87,7 +88,8 @@ test "every hold is traced to a cause" (seed: u64) {
   var dead_ends = DeadEnds.new()
   for party in company_ids {
     if find_chain(deal, note(), party, edit dead_ends) is not none { continue }
-    lines = explain(deal, note(), party, edit dead_ends)
+    lines =
+      explain(Slot { deal, occasion: note(), party, roles: [] }, Returns.new(), edit dead_ends)
     expect lines.any(line => not line.ends_with("has no way to sign"))
   }
 }
@@ -184,13 +186,16 @@ test "a hold has one true line for each record in the way, and no other lines" (
 
 // This doesn't ask how the reasons are found. It mends one thing at a time, as the legal team
 // would, and sees whether the page can then be signed.
-fn expect_each_cure_is_named(deal: Deal) {
-  for page in all_pages(deal) {
+fn expect_each_cure_is_named(deal: Deal, back: [Returned] = []) {
+  for page in all_pages(deal, as_returns(back)) {
     :held(lines) = page.status else continue
     for id, person in deal.people {
       var mended = copy deal
       mended.people[id].away = []
-      if Model { deal: mended, document: page.document }.ways(page.party).is_empty() { continue }
+      if Model { deal: mended, document: page.document }.choice(page.party, back) is none {
+        continue
+      }
+
       expect lines.any(line => line.starts_with(person.name) and line.contains(" is away "))
     }
 
@@ -198,7 +203,10 @@ fn expect_each_cure_is_named(deal: Deal) {
       for at, record in company.signers {
         var mended = copy deal
         mended.companies[id].signers[at] = director(record.signer)
-        if Model { deal: mended, document: page.document }.ways(page.party).is_empty() { continue }
+        if Model { deal: mended, document: page.document }.choice(page.party, back) is none {
+          continue
+        }
+
         name = name_and_description(record.signer, deal)[0]
         expect lines.any(line => line.starts_with("{name}, {record.title} of {company.name}, "))
       }
@@ -215,4 +223,60 @@ test "a hold names any absence or record that alone stands in its way" (seed: u6
 
   expect_each_cure_is_named(crowded)
   expect_each_cure_is_named(varied_deals(seed, 1)[0])
+}
+
+test "a hold names what alone keeps a signed block from standing" {
+  var before = deal_with([("a", two_of(["b", "zoe"])), ("b", run_by(["ann", "bob"]))])
+  before.people["zoe"].away = []
+  reference = model_pages(before)[0].reference
+
+  // Bob could stand in for Ann, but Zoe has gone away, and only her sheet with Ann is back.
+  b = company_with([director("ann"), director("bob"), Authority { ..director("cy"), up_to: 1 }])
+  var deal = deal_with([("a", two_of(["b", "zoe"])), ("b", b)])
+  obstacle = each(
+    "is away on the signing date",
+    "has a limit below this document's value",
+    "can't sign alone",
+  )
+  match obstacle {
+    "is away on the signing date" => deal.people["ann"].away = [Period {}]
+    "can't sign alone" => deal.companies["b"].signers[0].jointly = true
+    else => deal.companies["b"].signers[0].up_to = 999
+  }
+
+  usual: List<Text> = [
+    "B LLC, Director of A LLC, can sign, but a second signer is needed, with a different person",
+    "Zoe, Director of A LLC, is away on the signing date",
+  ]
+  expect all_pages(deal, as_returns([("note/a/00000000", "zoe")]))[0].status == :held(usual)
+  expect all_pages(deal, as_returns([(reference, "zoe")]))[0].status
+    == :held(usual + ["Ann, Director of B LLC, {obstacle}"])
+}
+
+test "with sheets back too, a hold names any absence or record that alone is in its way" (
+  seed: u64,
+) {
+  set_time_limit(120s)
+  var rng = random.new(seed)
+  for _ in 0..5 {
+    // Zoe, who is away, has signed with B. Then people go away, and limits are lowered.
+    var deal = crowded_deal(edit rng)
+    deal.companies["a"].signers[1].signer = "zoe"
+    deal.people["zoe"].away = []
+    page = model_pages(deal)[0]
+    back: List<Returned> = page.lines
+      .filter(line => line.person == "zoe" or rng.below(4) > 0)
+      .map(line => (page.reference, line.person))
+    for id, edit person in deal.people {
+      if id == "zoe" or rng.below(4) == 0 { person.away = [Period {}] }
+    }
+
+    for _, edit company in deal.companies {
+      for edit record in company.signers {
+        if rng.below(8) == 0 { record.up_to = 999 }
+      }
+    }
+
+    expect_each_cure_is_named(deal, back)
+  }
 }

@@ -4,12 +4,15 @@ import ./authority {
   Occasion, is_authorized, is_available, is_present, needs_second_signature, refusal,
 }
 import ./chain { Chain, Link, hands, involves, is_allowed, is_empowered, is_sound }
-import ./deal { Authority, Company, Deal, Id, Phrase }
+import ./deal { Authority, Company, Deal, Id, Phrase, everything }
 import ./returns { Returns, is_listed }
 import ./wording { word_block }
 
 // A page whose block is still to be chosen.
 pub data Slot { deal: read Deal, occasion: read Occasion, party: Id, roles: [Phrase] }
+
+// One thing that the legal team could mend: end a person's absence, or lift a record's limits.
+pub type Cure = absence(person: Id) | limits(company: Id, Authority)
 
 // Lists the signers of this block whose sheets are back.
 pub fn Slot.signers_back(self, chain: Chain, returns: Returns) -> List<Id> {
@@ -22,8 +25,18 @@ fn Slot.reference(self, chain: Chain) -> Text {
   word_block(@deal, @occasion.document_id, @party, @roles, chain).reference
 }
 
-// `preferred` is the block that the page would have if nothing were back.
-pub fn Slot.kept_block(self, preferred: Chain?, returns: Returns) -> Chain? {
+pub fn Slot.has_sheet_from_someone_away(self, returns: Returns) -> Bool {
+  returns.latest_references(@occasion.document_id, @party)
+    .flat_map(reference => returns.signers_of(reference))
+    .any(
+      signer => @deal.people.get(signer) is some(person)
+        and not is_available(person, @occasion.date)
+    )
+}
+
+// `preferred` is the block that the page would have if nothing were back. With a cure, this returns
+// the block that would be kept if that were mended.
+pub fn Slot.kept_block(self, preferred: Chain?, returns: Returns, cure: Cure? = none) -> Chain? {
   references = returns.latest_references(@occasion.document_id, @party)
   if references.is_empty() { return none }
   preferred_reference = preferred.map(chain => @reference(chain))
@@ -40,6 +53,7 @@ pub fn Slot.kept_block(self, preferred: Chain?, returns: Returns) -> Chain? {
           returns,
           reference,
           may_lack_one: missing == 1,
+          cure,
         }.chains(@party, [], edit dead_ends)
       }
 
@@ -63,6 +77,7 @@ data Recall {
   returns: read Returns,
   reference: Str,
   may_lack_one: Bool,  // One signer needn't be listed with the reference, if they aren't away.
+  cure: read Cure?,
 }
 
 // Lists every way for `id` to sign without the companies on the path. The dead ends are companies
@@ -70,8 +85,9 @@ data Recall {
 fn Recall.chains(self, id: Id, path: [Id], edit dead_ends: Set<Id>) -> List<Chain> {
   if path.has(id) or dead_ends.has(id) { return [] }
   if @deal.people.get(id) is some(person) {
-    can_sign =
-      @returns.has(@reference, id) or (@may_lack_one and is_available(person, @occasion.date))
+    is_at_hand =
+      is_available(person, @occasion.date) or (@cure is some(:absence(ended)) and ended == id)
+    can_sign = @returns.has(@reference, id) or (@may_lack_one and is_at_hand)
     return if can_sign { [:person(id)] } else { [] }
   }
 
@@ -79,7 +95,7 @@ fn Recall.chains(self, id: Id, path: [Id], edit dead_ends: Set<Id>) -> List<Chai
   known_dead_ends = dead_ends.size
   below = path + [id]
   var links = List<Link>()
-  for authority in usable_records(company, @occasion) {
+  for authority in @usable_records(id, company) {
     for chain in take @chains(authority.signer, below, edit dead_ends) {
       links.push(Link { authority, chain })
     }
@@ -125,10 +141,16 @@ fn Recall.pairs(self, id: Id, links: [Link]) -> List<Chain> {
 
 // Lists the records that cover the occasion. Those with the same signer and title read the same on
 // a page, so it takes just one of them, and if it can, one that isn't for a joint signer.
-fn usable_records(company: Company, occasion: Occasion) -> List<Authority> {
+fn Recall.usable_records(self, id: Id, company: Company) -> List<Authority> {
   var by_words = Map<(Id, Phrase), Authority>()
-  for record in company.signers {
-    if refusal(record, occasion) is not none { continue }
+  for listed in company.signers {
+    record = if @cure is some(:limits(holder, lifted)) and holder == id and lifted == listed {
+      Authority { signer: listed.signer, title: listed.title, may_sign: [everything] }
+    } else {
+      listed
+    }
+
+    if refusal(record, @occasion) is not none { continue }
     words = (record.signer, record.title)
     if not record.jointly or not by_words.has(words) { by_words[words] = record }
   }

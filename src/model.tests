@@ -124,7 +124,7 @@ fn Model.blocks(self, id: Id, above: [Id] = []) -> List<Way> {
 pub type Returned = (Text, Text)
 
 // Returns the chain that the party's page has, given what's back, or none if it's held up.
-fn Model.choice(self, party: Id, back: [Returned]) -> Chain? {
+pub fn Model.choice(self, party: Id, back: [Returned]) -> Chain? {
   var kept = List<(Bool, Int, Chain)>()
   if back.any(line => line.0.starts_with("{@document}/{party}/")) {
     for block in @blocks(party) {

@@ -134,7 +134,7 @@ fn fill(slot: Slot, returns: Returns, edit dead_ends: DeadEnds) -> Page {
   preferred = find_chain(slot.deal, slot.occasion, slot.party, edit dead_ends)
   status: Status = match slot.kept_block(preferred, returns) else preferred {
     some(chain) => :ready(chain)
-    none => :held(holds.explain(slot.deal, slot.occasion, slot.party, edit dead_ends))
+    none => :held(holds.explain(slot, returns, edit dead_ends))
   }
 
   back: List<Id> = if status is :ready(chain) { slot.signers_back(chain, returns) } else { [] }

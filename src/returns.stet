@@ -53,6 +53,11 @@ pub fn Returns.has(self, reference: Str, signer: Str) -> Bool {
   @signers.get(reference) is some(listed) and listed.has(signer)
 }
 
+pub fn Returns.signers_of(self, reference: Str) -> List<Text> {
+  listed = @signers.get(reference) else return []
+  listed.keys()
+}
+
 // Lists each of one page's references once, starting from the end of the list.
 pub fn Returns.latest_references(self, document: Str, party: Str) -> List<Text> {
   in_order = @references.get("{document}/{party}/") else return []
