@@ -35,3 +35,36 @@ grep -qx '30,000 pages: 30,000 ready, 0 held up.' overview
 "$PROGRAM" build deal.json --out closing > built
 [ "$(cat closing/packet-*.html | grep -c 'Sign here')" = 60000 ]
 echo "30,000 pages took $(( $(date +%s) - start )) s for all three commands"
+
+# Expects `status` to exit with this code and end with this count, given the deal and the list.
+expect_status() {
+  start=$(date +%s)
+  code=0
+  "$PROGRAM" status "$1" --returned "$2" > status || code=$?
+  [ "$code" = "$3" ]
+  [ "$(tail -n 1 status)" = "Documents complete: $4 of 300." ]
+  echo "the status of $1 with $2 took $(( $(date +%s) - start )) s"
+}
+
+: > none.txt
+expect_status deal.json none.txt 1 0
+grep '^  ' status > all.txt
+[ "$(wc -l < all.txt)" -eq 60000 ]
+
+# When every company's signers are reversed, hardly any signed block is the preferred one.
+sed -E 's/("signers": \[)(\{[^}]*\}),(\{[^}]*\})/\1\3,\2/' deal.json > reversed.json
+expect_status reversed.json all.txt 0 300
+
+# With one sheet of each page back, the other is still all that's asked for.
+awk '!seen[$1]++' all.txt > half.txt
+expect_status reversed.json half.txt 1 0
+grep '^  ' status | cat half.txt - | sort > accounted
+sort all.txt | cmp - accounted
+"$PROGRAM" build reversed.json --returned half.txt --out remaining > built
+[ "$(cat remaining/packet-*.html | grep -c 'Sign here')" = 30000 ]
+[ "$(grep -c '☑' remaining/checklist.html)" = 30000 ]
+
+# A new name changes every reference, so each search runs to its end and finds nothing.
+sed 's/"name": "Large"/"name": "Larger"/' deal.json > renamed.json
+expect_status renamed.json half.txt 1 0
+[ "$(grep -c '(another draft)$' status)" = 30000 ]
