@@ -41,25 +41,14 @@ pub spec fn involves(chain: Chain, id: Id) -> Bool {
   }
 }
 
-// Says whether the records let `id` sign by this chain.
+// The records let `id` sign by this chain, and its people are there to do it.
 pub spec fn is_sound(chain: Chain, id: Id, deal: Deal, occasion: Occasion) -> Bool {
-  match chain {
-    :person(signer) =>
-      signer == id and deal.people.get(id) is some(person) and is_present(person, occasion.date)
-    :alone(signer, link) => signer == id
-      and deal.companies.get(id) is some(company)
-      and is_empowered(link, id, company, occasion)
-      and is_sound(link.chain, link.authority.signer, deal, occasion)
-      and is_enough_alone(company, link.authority, occasion)
-    :jointly(signer, first, second) => signer == id
-      and deal.companies.get(id) is some(company)
-      and is_empowered(first, id, company, occasion)
-      and is_sound(first.chain, first.authority.signer, deal, occasion)
-      and is_empowered(second, id, company, occasion)
-      and is_sound(second.chain, second.authority.signer, deal, occasion)
-      and first.authority.signer != second.authority.signer
-      and share_nobody(first.chain, second.chain)
-  }
+  is_allowed(chain, id, deal, occasion)
+    and every hand in hands(chain) { is_at_hand(hand, deal, occasion) }
+}
+
+pub spec fn is_at_hand(id: Id, deal: Deal, occasion: Occasion) -> Bool {
+  deal.people.get(id) is some(person) and is_present(person, occasion.date)
 }
 
 // Says whether the records allow this chain, whoever is away.
@@ -98,14 +87,11 @@ pub spec fn share_nobody(first: Chain, second: Chain) -> Bool {
   every person in hands(first) { not hands(second).has(person) }
 }
 
-// However the companies are nested, every line of a block goes to a real person who is there to
-// sign it, and nobody gets two of its lines.
+// However the companies are nested, every line of a block goes to a real person, and nobody gets
+// two of its lines.
 pub proof fn each_line_has_its_own_person(chain: Chain, id: Id, deal: Deal, occasion: Occasion) {
-  require is_sound(chain, id, deal, occasion)
-  claim every hand in hands(chain) {
-    deal.people.get(hand) is some(person) and is_present(person, occasion.date)
-  }
-
+  require is_allowed(chain, id, deal, occasion)
+  claim every hand in hands(chain) { deal.people.has(hand) }
   claim every i in 0..hands(chain).size {
     every j in 0..i { hands(chain)[i] != hands(chain)[j] }
   }

@@ -92,7 +92,7 @@ fn Reason.cures(self) -> List<Cure> {
 }
 
 // Returns a line for each record in the way.
-pub fn explain(slot: Slot, returns: Returns, edit dead_ends: DeadEnds) -> List<Text> {
+pub fn explain(slot: Slot, returned: Returns, edit dead_ends: DeadEnds) -> List<Text> {
   proved require is_coherent(slot.deal) and dead_ends.are_true(slot.deal, slot.occasion)
   proved require is_known(slot.party, slot.deal)
     and cannot_sign(slot.party, slot.deal, slot.occasion)
@@ -104,7 +104,7 @@ pub fn explain(slot: Slot, returns: Returns, edit dead_ends: DeadEnds) -> List<T
 
   // Nobody can stand in on a block that has the sheet of someone who's away. So a record that
   // otherwise makes no difference may be all that keeps that block from releasing the page.
-  if slot.has_sheet_from_someone_away(returns) {
+  if slot.has_sheet_from_someone_away(returned) {
     var named = reasons.flat_map(reason => reason.cures())
     for reason in find_reasons(
       slot.deal,
@@ -115,7 +115,7 @@ pub fn explain(slot: Slot, returns: Returns, edit dead_ends: DeadEnds) -> List<T
     ) {
       cures = reason.cures()
       if cures.any(
-        cure => not named.has(cure) and slot.kept_block(none, returns, cure) is not none
+        cure => not named.has(cure) and slot.kept_block(none, returned, cure) is not none
       ) {
         reasons.push(reason)
         named.extend(cures)

@@ -3,41 +3,70 @@
 import ./authority {
   Occasion, is_authorized, is_available, is_present, needs_second_signature, refusal,
 }
-import ./chain { Chain, Link, hands, involves, is_allowed, is_empowered, is_sound }
-import ./deal { Authority, Company, Deal, Id, Phrase, everything }
+import ./chain {
+  Chain, Link, hands, involves, is_allowed, is_at_hand, is_empowered, is_sound, share_nobody,
+}
+import ./deal { Authority, Company, Deal, Id, Phrase, everything, is_known }
 import ./returns { Returns, is_listed }
 import ./wording { word_block }
 
 // A page whose block is still to be chosen.
 pub data Slot { deal: read Deal, occasion: read Occasion, party: Id, roles: [Phrase] }
 
+pub spec fn Slot.is_in_the_deal(self) -> Bool {
+  is_known(@party, @deal) and @deal.documents.has(@occasion.document_id)
+}
+
 // One thing that the legal team could mend: end a person's absence, or lift a record's limits.
 pub type Cure = absence(person: Id) | limits(company: Id, Authority)
 
 // Lists the signers of this block whose sheets are back.
-pub fn Slot.signers_back(self, chain: Chain, returns: Returns) -> List<Id> {
-  if returns.lines.is_empty() { return [] }
+pub fn Slot.signers_back(self, chain: Chain, returned: Returns) -> List<Id> {
+  proved require @is_in_the_deal()
+  claim every person: Id {
+    result.has(person)
+      == (hands(chain).has(person) and is_listed(returned.lines, @reference(chain), person))
+  }
+
+  if returned.lines.is_empty() { return [] }
   reference = @reference(chain)
-  chain.people().filter(person => returns.has(reference, person))
+  chain.people().filter(person => returned.has(reference, person))
 }
 
 fn Slot.reference(self, chain: Chain) -> Text {
   word_block(@deal, @occasion.document_id, @party, @roles, chain).reference
 }
 
-pub fn Slot.has_sheet_from_someone_away(self, returns: Returns) -> Bool {
-  returns.latest_references(@occasion.document_id, @party)
-    .flat_map(reference => returns.signers_of(reference))
+pub fn Slot.has_sheet_from_someone_away(self, returned: Returns) -> Bool {
+  returned.latest_references(@occasion.document_id, @party)
+    .flat_map(reference => returned.signers_of(reference))
     .any(
       signer => @deal.people.get(signer) is some(person)
         and not is_available(person, @occasion.date)
     )
 }
 
+// At least one of the sheets is back, and at most one is missing.
+spec fn is_nearly_signed(people: [Id], reference: Str, returned: Returns) -> Bool {
+  back = people.count(person => is_listed(returned.lines, reference, person))
+  back >= 1 and back >= people.size - 1
+}
+
 // `preferred` is the block that the page would have if nothing were back. With a cure, this returns
 // the block that would be kept if that were mended.
-pub fn Slot.kept_block(self, preferred: Chain?, returns: Returns, cure: Cure? = none) -> Chain? {
-  references = returns.latest_references(@occasion.document_id, @party)
+pub fn Slot.kept_block(self, preferred: Chain?, returned: Returns, cure: Cure? = none) -> Chain? {
+  proved require if preferred is some(chain) { is_sound(chain, @party, @deal, @occasion) }
+  claim if result is some(chain) and cure is none {
+    is_allowed(chain, @party, @deal, @occasion)
+      and is_nearly_signed(hands(chain), @reference(chain), returned)
+      and every hand in hands(chain) {
+        is_listed(returned.lines, @reference(chain), hand) or is_at_hand(hand, @deal, @occasion)
+      }
+  }
+
+  claim if returned.lines.is_empty() { result is none }
+
+  references = returned.latest_references(@occasion.document_id, @party)
   if references.is_empty() { return none }
   preferred_reference = preferred.map(chain => @reference(chain))
   for missing in 0..=1 {
@@ -50,7 +79,7 @@ pub fn Slot.kept_block(self, preferred: Chain?, returns: Returns, cure: Cure? = 
         Recall {
           deal: @deal,
           occasion: @occasion,
-          returns,
+          returned,
           reference,
           may_lack_one: missing == 1,
           cure,
@@ -59,7 +88,7 @@ pub fn Slot.kept_block(self, preferred: Chain?, returns: Returns, cure: Cure? = 
 
       for chain in candidates {
         people = chain.people()
-        back = people.count(person => returns.has(reference, person))
+        back = people.count(person => returned.has(reference, person))
         if back > 0 and back + missing == people.size and @reference(chain) == reference {
           return chain
         }
@@ -74,20 +103,39 @@ pub fn Slot.kept_block(self, preferred: Chain?, returns: Returns, cure: Cure? = 
 data Recall {
   deal: read Deal,
   occasion: read Occasion,
-  returns: read Returns,
+  returned: read Returns,
   reference: Str,
   may_lack_one: Bool,  // One signer needn't be listed with the reference, if they aren't away.
   cure: read Cure?,
 }
 
+spec fn Recall.allows(self, chain: Chain, id: Id, path: [Id]) -> Bool {
+  is_allowed(chain, id, @deal, @occasion)
+    and (every above in path { not involves(chain, above) })
+    and every hand in hands(chain) {
+      is_listed(@returned.lines, @reference, hand) or is_at_hand(hand, @deal, @occasion)
+    }
+}
+
+spec fn Recall.allows_link(self, link: Link, id: Id, path: [Id]) -> Bool {
+  @deal.companies.get(id) is some(company)
+    and not path.has(id)
+    and is_empowered(link, id, company, @occasion)
+    and @allows(link.chain, link.authority.signer, path)
+}
+
 // Lists every way for `id` to sign without the companies on the path. The dead ends are companies
 // that have none.
 fn Recall.chains(self, id: Id, path: [Id], edit dead_ends: Set<Id>) -> List<Chain> {
+  claim if @cure is none {
+    every chain in result { @allows(chain, id, path) }
+  }
+
   if path.has(id) or dead_ends.has(id) { return [] }
   if @deal.people.get(id) is some(person) {
-    is_at_hand =
+    is_free =
       is_available(person, @occasion.date) or (@cure is some(:absence(ended)) and ended == id)
-    can_sign = @returns.has(@reference, id) or (@may_lack_one and is_at_hand)
+    can_sign = @returned.has(@reference, id) or (@may_lack_one and is_free)
     return if can_sign { [:person(id)] } else { [] }
   }
 
@@ -96,6 +144,10 @@ fn Recall.chains(self, id: Id, path: [Id], edit dead_ends: Set<Id>) -> List<Chai
   below = path + [id]
   var links = List<Link>()
   for authority in @usable_records(id, company) {
+    invariant if @cure is none {
+      every link in links { @allows_link(link, id, path) }
+    }
+
     for chain in take @chains(authority.signer, below, edit dead_ends) {
       links.push(Link { authority, chain })
     }
@@ -123,8 +175,17 @@ fn Recall.chains(self, id: Id, path: [Id], edit dead_ends: Set<Id>) -> List<Chai
 // Pairs the links in both orders, even where one would do. One side has to have all its sheets
 // back.
 fn Recall.pairs(self, id: Id, links: [Link]) -> List<Chain> {
+  claim every pair in result {
+    pair is :jointly(company, first, second)
+      and company == id
+      and links.has(first)
+      and links.has(second)
+      and first.authority.signer != second.authority.signer
+      and share_nobody(first.chain, second.chain)
+  }
+
   people = links.map(link => link.chain.people())
-  is_signed = people.map(side => side.all(person => @returns.has(@reference, person)))
+  is_signed = people.map(side => side.all(person => @returned.has(@reference, person)))
   var pairs = List<Chain>()
   for at, one in links {
     if not is_signed[at] { continue }
@@ -142,6 +203,12 @@ fn Recall.pairs(self, id: Id, links: [Link]) -> List<Chain> {
 // Lists the records that cover the occasion. Those with the same signer and title read the same on
 // a page, so it takes just one of them, and if it can, one that isn't for a joint signer.
 fn Recall.usable_records(self, id: Id, company: Company) -> List<Authority> {
+  claim if @cure is none {
+    every record in result {
+      company.signers.has(record) and is_authorized(record, @occasion)
+    }
+  }
+
   var by_words = Map<(Id, Phrase), Authority>()
   for listed in company.signers {
     record = if @cure is some(:limits(holder, lifted)) and holder == id and lifted == listed {

@@ -1,6 +1,8 @@
 // Makes the signature pages. Each has one block, which is for one party to one document.
 import ./authority { Occasion }
-import ./chain { Chain, cannot_sign, each_line_has_its_own_person, hands, is_sound }
+import ./chain {
+  Chain, cannot_sign, each_line_has_its_own_person, hands, is_allowed, is_at_hand, is_sound,
+}
 import ./deal { Deal, Id, Party, Phrase, is_coherent }
 import ./holds
 import ./kept { Slot }
@@ -20,7 +22,13 @@ pub type Status = ready(Chain) | held(reasons: List<Text>)
 
 pub fn Page.is_held(self) -> Bool { @status is :held(_) }
 
+pub spec fn Page.has_all_back(self) -> Bool {
+  @status is :ready(chain) and every hand in hands(chain) { @back.has(hand) }
+}
+
 pub fn Page.is_signed(self) -> Bool {
+  claim result == @has_all_back()
+
   @status is :ready(chain) and chain.people().all(person => @back.has(person))
 }
 
@@ -32,8 +40,8 @@ spec fn has_role(parties: [Party], party: Id, role: Phrase) -> Bool {
   any entry in parties { entry.party == party and entry.roles.has(role) }
 }
 
-// The page is for one of the document's parties, names just its roles, and is soundly signed, or
-// else held up because there's no way to sign it.
+// The page is for one of the document's parties, names just its roles, and has a block that the
+// records allow, or else is held up because there's no way to sign it.
 pub spec fn is_right(page: Page, deal: Deal) -> Bool {
   deal.documents.get(page.document) is some(document)
     and document.parties.any(entry => entry.party == page.party)
@@ -49,7 +57,8 @@ pub spec fn is_right(page: Page, deal: Deal) -> Bool {
 
 spec fn is_right_status(page: Page, deal: Deal, occasion: Occasion) -> Bool {
   match page.status {
-    :ready(chain) => is_sound(chain, page.party, deal, occasion)
+    :ready(chain) => is_allowed(chain, page.party, deal, occasion)
+      and every hand in hands(chain) { page.back.has(hand) or is_at_hand(hand, deal, occasion) }
     :held(_) => cannot_sign(page.party, deal, occasion)
   }
 }
@@ -73,42 +82,49 @@ pub spec fn page_count(pages: [Page], document: Id, party: Id) -> Int {
   pages.count(page => page.document == document and page.party == party)
 }
 
+// A sheet is back just if the list has its page's reference with its own signer.
+pub spec fn is_back(person: Id, page: Page, deal: Deal, returned: Returns) -> Bool {
+  signs(person, page)
+    and word_page(deal, page) is some(wording)
+    and is_listed(returned.lines, wording.reference, person)
+}
+
+pub spec fn matches_the_list(page: Page, deal: Deal, returned: Returns) -> Bool {
+  every person: Id {
+    page.back.has(person) == is_back(person, page, deal, returned)
+  }
+}
+
 // Returns the pages in the order of the documents, and then of their parties.
-pub fn all_pages(deal: Deal, returns: Returns = Returns.new()) -> List<Page> {
+pub fn all_pages(deal: Deal, returned: Returns = Returns.new()) -> List<Page> {
   proved require is_coherent(deal)
   claim every page in result { is_right(page, deal) }
   claim every id, document in deal.documents {
     every entry in document.parties { page_count(result, id, entry.party) == 1 }
   }
 
-  // A sheet is back just if the list has its page's reference with its own signer.
-  claim every page in result {
-    every person: Id {
-      page.back.has(person)
-        == (signs(person, page)
-          and word_page(deal, page) is some(wording)
-          and is_listed(returns.lines, wording.reference, person))
-    }
-  }
+  claim every page in result { matches_the_list(page, deal, returned) }
 
   var pages = List<Page>()
   for id, _ in deal.documents {
     invariant every page in pages { is_right(page, deal) and not _rest.has(page.document) }
+    invariant every page in pages { matches_the_list(page, deal, returned) }
     invariant every done, document in deal.documents {
       _rest.has(done)
         or every entry in document.parties { page_count(pages, done, entry.party) == 1 }
     }
 
-    pages.append(document_pages(deal, id, returns))
+    pages.append(document_pages(deal, id, returned))
   }
 
   pages
 }
 
-fn document_pages(deal: Deal, id: Id, returns: Returns) -> List<Page> {
+fn document_pages(deal: Deal, id: Id, returned: Returns) -> List<Page> {
   require deal.documents.has(id)
   proved require is_coherent(deal)
   claim every page in result { page.document == id and is_right(page, deal) }
+  claim every page in result { matches_the_list(page, deal, returned) }
   claim every entry in deal.documents[id].parties { page_count(result, id, entry.party) == 1 }
 
   document = deal.documents[id]
@@ -122,22 +138,32 @@ fn document_pages(deal: Deal, id: Id, returns: Returns) -> List<Page> {
       page.document == id and is_right(page, deal) and not _rest.has(page.party)
     }
 
+    invariant every page in pages { matches_the_list(page, deal, returned) }
     invariant every done, _ in by_party { _rest.has(done) or page_count(pages, id, done) == 1 }
 
-    pages.push(fill(Slot { deal, occasion, party, roles }, returns, edit dead_ends))
+    pages.push(fill(Slot { deal, occasion, party, roles }, returned, edit dead_ends))
   }
 
   pages
 }
 
-fn fill(slot: Slot, returns: Returns, edit dead_ends: DeadEnds) -> Page {
+fn fill(slot: Slot, returned: Returns, edit dead_ends: DeadEnds) -> Page {
+  proved require is_coherent(slot.deal) and slot.is_in_the_deal()
+  proved require dead_ends.are_true(slot.deal, slot.occasion)
+  claim dead_ends.are_true(slot.deal, slot.occasion)
+  claim result.document == slot.occasion.document_id
+    and result.party == slot.party
+    and result.roles == slot.roles
+  claim is_right_status(result, slot.deal, slot.occasion)
+  claim matches_the_list(result, slot.deal, returned)
+
   preferred = find_chain(slot.deal, slot.occasion, slot.party, edit dead_ends)
-  status: Status = match slot.kept_block(preferred, returns) else preferred {
+  status: Status = match slot.kept_block(preferred, returned) else preferred {
     some(chain) => :ready(chain)
-    none => :held(holds.explain(slot, returns, edit dead_ends))
+    none => :held(holds.explain(slot, returned, edit dead_ends))
   }
 
-  back: List<Id> = if status is :ready(chain) { slot.signers_back(chain, returns) } else { [] }
+  back: List<Id> = if status is :ready(chain) { slot.signers_back(chain, returned) } else { [] }
   Page { document: slot.occasion.document_id, party: slot.party, roles: slot.roles, status, back }
 }
 

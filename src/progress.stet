@@ -1,9 +1,9 @@
 // How far the signing has come: what's complete, what's awaited, and which returns are of no use.
-import ./chain { hands, is_allowed }
 import ./authority { Occasion }
+import ./chain { hands, is_allowed }
 import ./deal { Deal, Id, is_coherent }
-import ./pages { Page, all_pages }
-import ./returns { Line, Returns, is_listed, page_prefix }
+import ./pages { Page, all_pages, is_back, matches_the_list }
+import ./returns { Line, Returns, page_prefix }
 import ./wording { word_page }
 
 pub data Progress {
@@ -14,46 +14,69 @@ pub data Progress {
 
 pub type Mismatch = no_such_page | held_up | another_draft | not_its_signer
 
-pub fn track(deal: Deal, returns: Returns) -> Progress {
-  proved require is_coherent(deal)
+// The list has the page's reference with every one of its signers.
+spec fn has_every_sheet(page: Page, deal: Deal, returned: Returns) -> Bool {
+  page.status is :ready(chain)
+    and every person in hands(chain) { is_back(person, page, deal, returned) }
+}
 
-  // A document is complete just if none of its pages is held up or lacks a sheet.
-  claim every id, _ in deal.documents {
-    result.complete.has(id) == every page in result.pages {
-      page.document != id
-        or (page.status is :ready(chain)
-          and word_page(deal, page) is some(wording)
-          and every person in hands(chain) { is_listed(returns.lines, wording.reference, person) })
-    }
+spec fn has_allowed_block(page: Page, deal: Deal) -> Bool {
+  page.status is :ready(chain)
+    and deal.documents.get(page.document) is some(document)
+    and is_allowed(chain, page.party, deal, Occasion {
+      document_id: page.document,
+      document,
+      date: deal.signing_date,
+    })
+}
+
+spec fn is_exactly_complete(complete: Set<Id>, deal: Deal, pages: [Page]) -> Bool {
+  every id: Id {
+    complete.has(id)
+      == (deal.documents.has(id)
+        and every page in pages { page.document != id or page.has_all_back() })
   }
+}
 
-  // No party to it is overlooked, and each signed in a way that today's records allow.
+pub fn track(deal: Deal, returned: Returns) -> Progress {
+  proved require is_coherent(deal)
+  claim every page in result.pages { matches_the_list(page, deal, returned) }
+  claim is_exactly_complete(result.complete, deal, result.pages)
+
+  // No party to a complete document is overlooked, or has signed beyond today's records.
   claim every id, document in deal.documents {
     not result.complete.has(id) or every entry in document.parties {
       any page in result.pages {
         page.document == id
           and page.party == entry.party
-          and page.status is :ready(chain)
-          and is_allowed(chain, entry.party, deal, Occasion {
-            document_id: id,
-            document,
-            date: deal.signing_date,
-          })
+          and has_allowed_block(page, deal)
+          and has_every_sheet(page, deal, returned)
       }
     }
   }
 
-  pages = all_pages(deal, returns)
-  unfinished = Set.of(pages.filter(page => not page.is_signed()).map(page => page.document))
-  complete = Set.of(deal.documents.keys().filter(id => not unfinished.has(id)))
-  uncounted = uncounted_lines(deal, pages, returns)
+  pages = all_pages(deal, returned)
+  prove every page in pages {
+    not page.has_all_back()
+      or (has_allowed_block(page, deal) and has_every_sheet(page, deal, returned))
+  }
+
+  complete = complete_documents(deal, pages)
+  uncounted = uncounted_lines(deal, pages, returned)
   Progress { pages, complete, uncounted }
 }
 
-fn uncounted_lines(deal: Deal, pages: [Page], returns: Returns) -> List<(Line, Mismatch)> {
+fn complete_documents(deal: Deal, pages: [Page]) -> Set<Id> {
+  claim is_exactly_complete(result, deal, pages)
+
+  unfinished = Set.of(pages.filter(page => not page.is_signed()).map(page => page.document))
+  Set.of(deal.documents.keys().filter(id => not unfinished.has(id)))
+}
+
+fn uncounted_lines(deal: Deal, pages: [Page], returned: Returns) -> List<(Line, Mismatch)> {
   // A page that's held up has no wording.
   wordings = Map.of(pages, page => ("{page.document}/{page.party}/", word_page(deal, page)))
-  returns.lines.filter_map(line => {
+  returned.lines.filter_map(line => {
     entry = wordings.get(page_prefix(line.reference)) else return (line, :no_such_page)
     wording = entry else return (line, :held_up)
     if wording.reference != line.reference { return (line, :another_draft) }

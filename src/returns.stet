@@ -14,6 +14,7 @@ pub type Returns {
         == is_listed(@lines, reference, signer)
     }
   }
+  claim if @lines.is_empty() { @references.is_empty() }
 
 pub data BadLine { number: Size }
 
@@ -29,16 +30,16 @@ pub fn Returns.new() -> Returns {
 }
 
 pub fn parse(text: Str) -> Returns {
-  var returns = Returns.new()
+  var returned = Returns.new()
   for index, line in text.lines() {
     match line.cut('#').0.words().list() {
       [] => {}
-      [reference, signer] => returns.add(Line { number: index + 1, reference, signer })
+      [reference, signer] => returned.add(Line { number: index + 1, reference, signer })
       else => fail BadLine { number: index + 1 }
     }
   }
 
-  returns
+  returned
 }
 
 fn Returns.add(edit self, take line: Line) {
@@ -60,6 +61,8 @@ pub fn Returns.signers_of(self, reference: Str) -> List<Text> {
 
 // Lists each of one page's references once, starting from the end of the list.
 pub fn Returns.latest_references(self, document: Str, party: Str) -> List<Text> {
+  claim if @lines.is_empty() { result.is_empty() }
+
   in_order = @references.get("{document}/{party}/") else return []
   Set.of(in_order.reversed()).keys()
 }
