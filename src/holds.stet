@@ -123,6 +123,7 @@ pub fn explain(slot: Slot, returned: Returns, edit dead_ends: DeadEnds) -> List<
     }
   }
 
+  // No claim can say this of the sentences, so it's proved here, where they're still reasons.
   prove every reason in reasons { reason.is_true(slot.deal, slot.occasion) }
   reasons.map(reason => reason.line(slot.deal))
 }

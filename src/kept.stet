@@ -1,8 +1,6 @@
 // Finds the block that a page keeps because it has been signed. A reference ends in a hash, so the
 // only way back to its block is to word each one that it could be, and compare.
-import ./authority {
-  Occasion, is_authorized, is_available, is_present, needs_second_signature, refusal,
-}
+import ./authority { Occasion, is_authorized, is_available, needs_second_signature, refusal }
 import ./chain {
   Chain, Link, hands, involves, is_allowed, is_at_hand, is_empowered, is_sound, share_nobody,
 }
@@ -69,6 +67,8 @@ pub fn Slot.kept_block(self, preferred: Chain?, returned: Returns, cure: Cure? =
   references = returned.latest_references(@occasion.document_id, @party)
   if references.is_empty() { return none }
   preferred_reference = preferred.map(chain => @reference(chain))
+
+  // A block with nothing missing comes first, and then the one whose reference is latest.
   for missing in 0..=1 {
     for reference in references {
       // Most sheets are of the preferred block, and those need no search.
