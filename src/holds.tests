@@ -253,6 +253,14 @@ test "a hold names what alone keeps a signed block from standing" {
     == :held(usual + ["Ann, Director of B LLC, {obstacle}"])
 }
 
+test "a hold doesn't repeat a cure that it has named already" {
+  var deal = deal_with([("a", two_of(["ann", "zoe"]))])
+  deal.people["zoe"].away = []
+  back = as_returns([(model_pages(deal)[0].reference, "zoe")])
+  for _, edit person in deal.people { person.away = [Period {}] }
+  expect all_pages(deal, back)[0].status == all_pages(deal)[0].status
+}
+
 test "with sheets back too, a hold names any absence or record that alone is in its way" (
   seed: u64,
 ) {

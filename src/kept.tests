@@ -37,6 +37,11 @@ test "a block is kept with one sheet missing, but not with two" {
   expect signers(now, sheets(["zoe"], before)) == "cy, ann"
 }
 
+test "a reference that's listed only with someone else keeps nothing" {
+  back = sheets(["bob"], [("a", run_by(["ann"]))])
+  expect signers([("a", run_by(["bob", "ann"]))], back) == "bob"
+}
+
 test "a sheet of the preferred block counts, however many are missing" {
   companies: [(Id, Company)] = [("a", two_of(["ann", "b"])), ("b", two_of(["bob", "cy"]))]
   expect signers(companies, sheets(["bob"], companies)) == "ann, bob ✓, cy"
