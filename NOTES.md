@@ -4,6 +4,9 @@
 - **Which line gives a reference its place in the list of returns?** We assume the last one that has
   it, even if that line repeats a sheet or names someone who isn't its signer. The alternative is to
   pass over such lines. It only matters where two blocks of one page could be kept.
+- **Is a 32-bit reference still enough, now that it decides which block is kept?** We assume so, since
+  references can't change. A sheet from another draft has one chance in four billion of matching each
+  block that it's compared with, which is a few hundred at most in an ordinary deal.
 
 ## Rules that must always hold
 1. Every party gets exactly one signature block per document, and it names all of that party's roles.

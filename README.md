@@ -2,13 +2,15 @@
 
 `packets` builds the signature pages for a deal with many documents. It follows each party's chain of
 companies down to people who may sign, writes the nested wording under every signature line, and makes
-a packet for each signer and a checklist for putting the signed pages back.
+a packet for each signer and a checklist for putting the signed pages back. As they come back, it says
+whom to chase.
 
 Build it with `stet build`, which writes tmp/main. Then:
 
     tmp/main check examples/harbor.json                     # who signs each page, and what's held up
     tmp/main show examples/harbor.json consulting           # one document's pages as text, or all
     tmp/main build examples/harbor.json --out tmp/closing   # the packets and the checklist
+    tmp/main status examples/harbor.json                    # what's complete, and whom to chase
 
 A page looks like this:
 
@@ -35,8 +37,33 @@ no packet, and the checklist says which records are in the way. A page's referen
 wording, so a page that was worded differently in an earlier draft won't match the checklist.
 
 The exit code is 0 if all pages are ready, 1 if any is held up (the others are still written), 2 for
-a mistake in the deal file or the command line, and 3 if the output couldn't be written. A closed
+a mistake in the deal file, the list of returns or the command line, and 3 if the output couldn't be
+written. `status` exits with 0 only if every document is complete, and with 1 until then. A closed
 pipe, as with `| head`, ends it quietly with 141.
+
+## Pages that come back
+
+Every command takes `--returned FILE`, a list of the signed sheets that are back. Each line has a
+sheet's reference and its signer's id. Blank lines, and anything from `#` on, are ignored.
+
+    # Monday's post
+    consulting/holdings/16eabb9c chidi
+    consulting/dana/2067fdeb dana   # by courier
+
+A page keeps a block that's been signed, even if someone else is preferred now or its signers have
+gone away. Its wording has to be unchanged, today's records have to allow it, and at most one of its
+sheets can be missing, from someone who isn't away. NOTES.md has the exact rule.
+
+`build` leaves the sheets that are back out of the packets, and ticks them on the checklist. `status`
+counts each document's signed pages, and lists what each person still owes, ready to paste into the
+list. It also lists each line that doesn't count, with one of these reasons:
+
+| Reason | Meaning |
+|-|-|
+| no such page | The reference doesn't begin with any page's `document/party/` |
+| held up | That page is held up |
+| another draft | That page's block has a different reference |
+| not its signer | The reference is right, but this person doesn't sign that block |
 
 ## The deal file
 
@@ -61,7 +88,7 @@ optional, and an unknown field is refused.
 
 ## What's proved
 
-These hold for any deal, on every run that finishes.
+These hold for any deal and any list of returns, on every run that finishes.
 
 - **Ids.** A deal is accepted only if every id in it refers to something, and to one thing only, and
   no period ends before it begins. Nothing else is refused, apart from what the JSON reader rejects
@@ -70,39 +97,59 @@ These hold for any deal, on every run that finishes.
   others.
 - **Authority.** On a page that's ready, every link of the chain is one of that company's own records,
   and covers the document's kind or id, its value and the signing date. The chain doesn't loop, and
-  ends in people who aren't away.
+  ends in people who aren't away, or whose sheets are back.
 - **Two signatures.** Wherever the records ask for two, two different signers give them, and nobody
   gets two lines of one block. The page has one line for each of those people. People are told apart
   by their ids, and noticing that one was entered twice is only tested.
-- **Holds.** A page is held up only if the records give no way at all to sign it. At least one reason
-  is found for each hold, and every reason that's found is true.
+- **Holds.** A page is held up only if the records give no way at all to sign it with the people who
+  aren't away. At least one reason is found for each hold, and every reason that's found is true.
 - **Wording.** The heading has the party's name, its description and all of its roles. The words under
   each line are that person's name, and then each title and company of their own chain, in order, up
   to the party. The footer names the document.
-- **Packets.** Each signer's packet has every page that they sign, once, and no other page. Its sheets
-  are numbered from 1, and on each sheet exactly one line is marked "Sign here", which is theirs.
-- **The checklist.** It has exactly one row for each sheet that's sent out, and no other row to tick.
-  The row belongs to that sheet's page, and has its signer, its number and its reference.
+- **Returns.** A sheet is back just if the list has its page's reference with its own signer. A block
+  is kept only if at least one of its sheets is back and at most one is missing, so with nothing back,
+  none is kept. Finding every block that should be kept is only tested.
+- **Complete documents.** A document is complete just if each party has a block that today's records
+  allow on its page, with a sheet back from every one of that block's signers.
+- **Packets.** Every sheet of a ready page is either back or in its signer's packet, once, and never
+  both. A packet has nothing else. Its sheets are numbered from 1, and on each sheet exactly one line
+  is marked "Sign here", which is its signer's.
+- **The checklist.** It has exactly one row for each sheet of a ready page, and no other row to tick.
+  The row belongs to that sheet's page, and has its signer and its reference. It's marked as back if
+  the sheet is, and otherwise has the sheet's number in its packet.
 
-The proofs begin after the JSON is decoded. They end at the words of a page, the sheets of a packet,
-the rows of the checklist and the HTML that marks a line. Putting those into files is only tested.
+The proofs begin after the JSON is decoded and the list is split into words. They end at the words of
+a page, the sheets of a packet, the rows of the checklist, the HTML that marks a line and the set of
+complete documents. Printing those and putting them into files is only tested.
 
 ## What's only tested
 
 - The order in which signers are preferred. The chosen chain is compared with that of a model that
   tries every possibility, on small random deals with several documents and every kind of rule.
+- That a block is kept whenever the rule says so, and which of several is. The model lists every block
+  that the records allow, on the same deals with random lists of returns.
+- That with nothing back, the answers and references are what they were before returns were tracked.
 - The sentence that states each reason for a hold, and which records a hold names. One test mends each
   absence and each record in turn, and expects the hold to name any that would release the page.
-- The layout of the HTML files and of what `check` and `show` print, and which packet goes in which
-  file. They are read back and compared with the model. No test shows them in a browser.
-- Decoding the JSON, finding namesakes and blank names, the messages for mistakes, and the exit
-  codes.
+- The layout of the HTML files and of what the commands print, which packet goes in which file, and
+  why a line of the list isn't counted. They are read back and compared with the model. No test shows
+  them in a browser.
+- Decoding the JSON, reading the list, finding namesakes and blank names, the messages for mistakes,
+  and the exit codes.
 - That a page's reference changes with its wording. It ends in a 32-bit hash, so two wordings could
-  share one by rare chance.
-- That the search finishes, and that the program doesn't crash.
+  share one by rare chance, and a sheet of one would then count for the other.
+- That the searches finish, and that the program doesn't crash.
 - That the folder is whole or missing after a crash, a failing disk or two builds at once.
 
 Building 30,000 pages takes about two seconds. The search never gives up, so it can be very slow on a
 single block that nests many two-signature companies with too few people between them, such as nine
 that are all directors of each other. So can a chain of 25 companies that each list the next twice,
 first as a joint signer. Explaining a hold searches again for each record that it looks at.
+
+`status` takes about a second for 30,000 pages with all their sheets back. A reference that isn't the
+preferred block's has to be compared with every block that it could stand for, which takes longest if
+it's from another draft or lacks a sheet. For 30,000 of those, that's about 2 seconds if each company
+has ten signers, and 10 if it has fifty. Each layer of companies that can all sign through the same two
+others multiplies the time by about six: three layers took 46 seconds, and six took a quarter of a
+second for each page. So a single such line can exhaust time and memory on a block with a dozen layers,
+or with many companies that all sign for each other.
