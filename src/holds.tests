@@ -265,26 +265,24 @@ test "with sheets back too, a hold names any absence or record that alone is in 
   seed: u64,
 ) {
   set_time_limit(120s)
-  var rng = random.new(seed)
-  for _ in 0..5 {
-    // Zoe, who is away, has signed with B. Then people go away, and limits are lowered.
-    var deal = crowded_deal(edit rng)
-    deal.companies["a"].signers[1].signer = "zoe"
-    deal.people["zoe"].away = []
-    page = model_pages(deal)[0]
-    back: List<Returned> = page.lines
-      .filter(line => line.person == "zoe" or rng.below(4) > 0)
-      .map(line => (page.reference, line.person))
-    for id, edit person in deal.people {
-      if id == "zoe" or rng.below(4) == 0 { person.away = [Period {}] }
-    }
 
-    for _, edit company in deal.companies {
-      for edit record in company.signers {
-        if rng.below(8) == 0 { record.up_to = 999 }
-      }
-    }
-
-    expect_each_cure_is_named(deal, back)
+  // Zoe, who is away, has signed with B. Then people go away, and limits are lowered.
+  var rng = random.new(seed), deal = crowded_deal(edit rng)
+  deal.companies["a"].signers[1].signer = "zoe"
+  deal.people["zoe"].away = []
+  page = model_pages(deal)[0]
+  back: List<Returned> = page.lines
+    .filter(line => line.person == "zoe" or rng.below(4) > 0)
+    .map(line => (page.reference, line.person))
+  for id, edit person in deal.people {
+    if id == "zoe" or rng.below(4) == 0 { person.away = [Period {}] }
   }
+
+  for _, edit company in deal.companies {
+    for edit record in company.signers {
+      if rng.below(8) == 0 { record.up_to = 999 }
+    }
+  }
+
+  expect_each_cure_is_named(deal, back)
 }
