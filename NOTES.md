@@ -1,18 +1,18 @@
 # Notes
 
 ## Open questions
-- **Which line gives a reference its place in the list of returns?** We assume the last one that has
-  it, even if that line repeats a sheet or names someone who isn't its signer. The alternative is to
-  pass over such lines. It only matters where two blocks of one page could be kept.
-- **Is a 32-bit reference still enough, now that it decides which block is kept?** We assume so, since
-  references can't change. A sheet from another draft has one chance in four billion of matching each
-  block that it's compared with, which is a few hundred at most in an ordinary deal.
+- **May an attorney give both of two signatures, one as attorney and one as themselves, or as attorney
+  for two people?** We assume not. The ticket has an attorney sign every line that the absent person
+  would have, but rule 3 outranks it. Other signers are tried, and failing that, the page is held up.
+- **Should an attorney's line tell absent namesakes apart?** It has no description, as the ticket asks.
+  So if two namesakes have the same attorney and the same title in one company, their lines read the
+  same and share a reference. We assume that the sheet then counts for whichever has the authority.
 
 ## Rules that must always hold
 1. Every party gets exactly one signature block per document, and it names all of that party's roles.
 2. Nobody is chosen beyond their recorded authority, at any link of a chain. Nobody who's away is
    chosen, unless their sheet of that block is back.
-3. Where two signatures are needed, two different people give them.
+3. Where two signatures are needed, two different people give them. That goes for attorneys too.
 4. A chain that loops or ends without a person holds up its page, and nobody is sent that page.
 5. A page isn't held up if the records allow some way to sign it.
 6. Every sheet of a ready page is either back or in its signer's one packet, never both. A packet has
@@ -25,6 +25,8 @@
 10. A document is never called complete unless each of its pages has a block that today's records
     allow, with a sheet back from every one of its signers.
 11. With nothing back, every answer and reference is as it was before returns were tracked.
+12. An attorney never signs beyond the recorded authority of the person they act for.
+13. A deal that names no attorney gets the same answers and references as before there were attorneys.
 
 ## Other rules
 - If a company's first signer loops or leads to nobody, its next recorded signer is tried. The page is
@@ -58,7 +60,16 @@
   used, or not alone, since mending one may free that person. The list doesn't say which will.
 - A hold also names any other absence or record that alone keeps a signed block from being kept. That
   can only add a line if a sheet of that page is back from someone who's away.
-- People who are parties sign for themselves. Nobody can sign for them while they're away.
+- A person's `attorney` has to be another person's id. Even `null` is refused.
+- Someone who isn't away signs for themselves. While they're away, their attorney signs their lines, as
+  a party or for a company, with their place among the signers and their scope, limit and term.
+- Nobody is on two lines of a block, whether they sign them or are signed for.
+- An attorney who's away can't act, and their own attorney doesn't step in. A hold that says a person is
+  away then adds that their attorney is too.
+- An attorney's line begins "By:", and names the absent person without a description. The attorney is
+  that sheet's signer everywhere, including the list of returns.
+- Where two signers need the same person, a hold also names each absent person there whose attorney
+  would sign, since their return may free that attorney.
 - Pages follow the order of the documents and their parties. A role that's repeated is named once.
 - A page keeps a block, whoever is preferred now, if all of these hold. Other pages are chosen as if
   nothing were back.
@@ -66,9 +77,14 @@
   - At least one of its sheets is back, and at most one is missing.
   - Today's records allow it: every link's scope, limit and term, and every need for two signatures. A
     pair stays good if the signers were reordered, or if one would now do.
+  - The deal still names each attorney who has a line. The absent person may be back, and the attorney
+    is then still the one who's asked for a missing sheet.
   - The person whose sheet is missing isn't away.
 - Among several such blocks, one with nothing missing is kept, and then the one whose reference comes
-  last in the list.
+  last in the list. A reference takes its place from the last line that has it, even if that line
+  repeats a sheet or names someone who isn't its signer.
+- A reference's hash has 32 bits. So a sheet from another draft has one chance in four billion of
+  matching each block that it's compared with, which is a few hundred at most in an ordinary deal.
 - A line of the list counts only if it has the reference of its page's block, and one of that block's
   signers. `status` lists every other line, repeats included.
 - A list of returns that isn't UTF-8 is unreadable. A byte-order mark at its start is ignored.
