@@ -27,7 +27,15 @@ pub data Deal {
   documents: Map<Id, Document>,
 }
 
-pub data Person { name: Phrase, description: Phrase? = none, away: List<Period> = [] }
+pub data Person {
+  name: Phrase,
+  description: Phrase? = none,
+  away: List<Period> = [],
+  attorney: Id?? = none,  // A null is read as some(none), so that it can be refused.
+}
+
+// The person who signs for this one while they're away.
+pub fn Person.attorney_id(self) -> Id? { try @attorney }
 
 // Both ends are included, and a missing end leaves that side open.
 pub data Period { from: time.Date? = none, until: time.Date? = none }
@@ -75,6 +83,11 @@ pub spec fn is_unambiguous(deal: Deal) -> Bool {
     and not deal.documents.has(everything)
 }
 
+// An attorney, if there is one, is another person.
+pub spec fn Person.is_resolved(self, id: Id, deal: Deal) -> Bool {
+  @attorney is none or (@attorney_id() is some(other) and other != id and deal.people.has(other))
+}
+
 pub spec fn Company.is_resolved(self, deal: Deal) -> Bool {
   (every record in @signers {
     is_known(record.signer, deal) and is_known_scope(record.may_sign, deal)
@@ -88,6 +101,7 @@ pub spec fn Document.is_resolved(self, deal: Deal) -> Bool {
 // Every id in the deal refers to something, and to one thing only.
 pub spec fn is_coherent(deal: Deal) -> Bool {
   is_unambiguous(deal)
+    and (every id, person in deal.people { person.is_resolved(id, deal) })
     and (every _, company in deal.companies { company.is_resolved(deal) })
     and every _, document in deal.documents { document.is_resolved(deal) }
 }

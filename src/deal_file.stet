@@ -144,10 +144,12 @@ fn plain_form(char: Char) -> Char {
 }
 
 fn person_mistakes(deal: Deal) -> List<Text> {
-  claim result.is_empty() == every _, person in deal.people { has_forward_absences(person) }
+  claim result.is_empty() == every id, person in deal.people {
+    person.is_resolved(id, deal) and has_forward_absences(person)
+  }
 
   var mistakes = List<Text>()
-  for id, person in deal.people { check_person(person, "people.{id}", edit mistakes) }
+  for id, person in deal.people { check_person(deal, id, person, edit mistakes) }
   mistakes
 }
 
@@ -175,10 +177,18 @@ fn document_mistakes(deal: Deal) -> List<Text> {
   mistakes
 }
 
-fn check_person(person: Person, place: Str, edit mistakes: List<Text>) {
-  claim mistakes.is_empty() == ((old mistakes).is_empty() and has_forward_absences(person))
+fn check_person(deal: Deal, id: Id, person: Person, edit mistakes: List<Text>) {
+  claim mistakes.is_empty()
+    == ((old mistakes).is_empty() and person.is_resolved(id, deal) and has_forward_absences(person))
 
-  for at, period in person.away { check_period(period, "{place}.away[{at}]", edit mistakes) }
+  for at, period in person.away {
+    check_period(period, "people.{id}.away[{at}]", edit mistakes)
+  }
+
+  attorney = person.attorney else return
+  if not (attorney is some(other) and other != id and deal.people.has(other)) {
+    mistakes.push("people.{id}.attorney: must be another person's id")
+  }
 }
 
 fn check_document(deal: Deal, document: Document, place: Str, edit mistakes: List<Text>) {

@@ -82,6 +82,28 @@ test "every id has to refer to something, and all such mistakes are listed" {
     """
 }
 
+test "two people may be each other's attorneys" {
+  parsed = parse(
+    small_deal
+      .replace(`"Ann Lee"`, `"Ann Lee", "attorney": "bob"`)
+      .replace(`"Bob Ray"`, `"Bob Ray", "attorney": "ann"`)
+  )
+  expect parsed.people["ann"].attorney_id() == "bob" and parsed.people["bob"].attorney_id() == "ann"
+}
+
+test "an attorney can only be another person's id" {
+  wrong_id = each(`"bob"`, `"elm"`, `"anne"`, "null")
+  expect mistakes_after(`"Bob Ray"`, `"Bob Ray", "attorney": ` + wrong_id)
+    == "people.bob.attorney: must be another person's id"
+}
+
+test "an attorney that isn't an id at all is refused with its place" {
+  expect mistakes_after(
+    `"Bob Ray"`,
+    `"Bob Ray", "attorney": ` + each(`"Ann Lee"`, `""`, `["ann"]`, "1"),
+  ).starts_with("line 7: people.bob.attorney: ")
+}
+
 test "an id can't mean two things" {
   expect mistakes_after(`"bob":`, `"elm":`) == "companies.elm: a person has this id too"
   expect mistakes_after(`"loan"`, `"note"`) == "documents.note: a kind has this id too"
