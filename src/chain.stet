@@ -4,6 +4,7 @@ import ./deal { Authority, Company, Deal, Id }
 
 pub type Chain =
   | person(Id)
+  | by_attorney(person: Id, attorney: Id)
   | alone(company: Id, Link)
   | jointly(company: Id, first: Link, second: Link)
 
@@ -16,6 +17,7 @@ pub spec fn hands(chain: Chain) -> [Id] {
 
   match chain {
     :person(person) => [person]
+    :by_attorney(_, attorney) => [attorney]
     :alone(_, link) => hands(link.chain)
     :jointly(_, first, second) => hands(first.chain) + hands(second.chain)
   }
@@ -26,25 +28,54 @@ pub fn Chain.people(self) -> List<Id> {
 
   match self {
     :person(person) => [person]
+    :by_attorney(_, attorney) => [attorney]
     :alone(_, link) => link.chain.people()
     :jointly(_, first, second) => first.chain.people() + second.chain.people()
   }
 }
 
-// Says whether this person or company appears anywhere in the chain.
+// Lists the people whose lines are signed by their attorneys.
+pub spec fn principals(chain: Chain) -> [Id] {
+  match chain {
+    :person(_) => []
+    :by_attorney(person, _) => [person]
+    :alone(_, link) => principals(link.chain)
+    :jointly(_, first, second) => principals(first.chain) + principals(second.chain)
+  }
+}
+
+// Says whether this person signs one of the lines, or is signed for on one.
+pub spec fn is_named(person: Id, chain: Chain) -> Bool {
+  hands(chain).has(person) or principals(chain).has(person)
+}
+
+pub fn Chain.everyone_named(self) -> List<Id> {
+  claim every person: Id { result.has(person) == is_named(person, self) }
+
+  match self {
+    :person(person) => [person]
+    :by_attorney(person, attorney) => [attorney, person]
+    :alone(_, link) => link.chain.everyone_named()
+    :jointly(_, first, second) => first.chain.everyone_named() + second.chain.everyone_named()
+  }
+}
+
+// Says whether the chain uses the authority of this person or company anywhere.
 pub spec fn involves(chain: Chain, id: Id) -> Bool {
   match chain {
-    :person(person) => id == person
+    :person(person) | :by_attorney(person, _) => id == person
     :alone(company, link) => id == company or involves(link.chain, id)
     :jointly(company, first, second) =>
       id == company or involves(first.chain, id) or involves(second.chain, id)
   }
 }
 
-// The records let `id` sign by this chain, and its people are there to do it.
+// The records let `id` sign by this chain, its people are there to do it, and attorneys sign only
+// for those who aren't.
 pub spec fn is_sound(chain: Chain, id: Id, deal: Deal, occasion: Occasion) -> Bool {
   is_allowed(chain, id, deal, occasion)
-    and every hand in hands(chain) { is_at_hand(hand, deal, occasion) }
+    and (every hand in hands(chain) { is_at_hand(hand, deal, occasion) })
+    and every person in principals(chain) { not is_at_hand(person, deal, occasion) }
 }
 
 pub spec fn is_at_hand(id: Id, deal: Deal, occasion: Occasion) -> Bool {
@@ -55,6 +86,11 @@ pub spec fn is_at_hand(id: Id, deal: Deal, occasion: Occasion) -> Bool {
 pub spec fn is_allowed(chain: Chain, id: Id, deal: Deal, occasion: Occasion) -> Bool {
   match chain {
     :person(signer) => signer == id and deal.people.has(id)
+    :by_attorney(signer, attorney) => signer == id
+      and deal.people.get(id) is some(person)
+      and person.attorney is some(some(recorded))
+      and attorney == recorded
+      and deal.people.has(attorney)
     :alone(signer, link) => signer == id
       and deal.companies.get(id) is some(company)
       and is_empowered(link, id, company, occasion)
@@ -84,7 +120,7 @@ pub spec fn is_empowered(link: Link, id: Id, company: Company, occasion: Occasio
 }
 
 pub spec fn share_nobody(first: Chain, second: Chain) -> Bool {
-  every person in hands(first) { not hands(second).has(person) }
+  every person: Id { not (is_named(person, first) and is_named(person, second)) }
 }
 
 // However the companies are nested, every line of a block goes to a real person, and nobody gets
@@ -97,7 +133,7 @@ pub proof fn each_line_has_its_own_person(chain: Chain, id: Id, deal: Deal, occa
   }
 
   match chain {
-    :person(_) => {}
+    :person(_) | :by_attorney(_, _) => {}
     :alone(_, link) =>
       each_line_has_its_own_person(link.chain, link.authority.signer, deal, occasion)
     :jointly(_, first, second) => {

@@ -252,7 +252,7 @@ proof fn never_through_a_hold(chain: Chain, id: Id, held: Id, deal: Deal, occasi
   claim not involves(chain, held)
 
   match chain {
-    :person(_) => {}
+    :person(_) | :by_attorney(_, _) => {}
     :alone(_, link) => never_through_a_hold(link.chain, link.authority.signer, held, deal, occasion)
     :jointly(_, first, second) => {
       never_through_a_hold(first.chain, first.authority.signer, held, deal, occasion)

@@ -436,3 +436,124 @@ test "a pair is kept though it was reordered, one would do, and the one who sign
     }
   })
 }
+
+const attorney: [u8] = embed "../examples/attorney.json"
+
+test "an attorney signs for those who are away, up to their limits" with scenarios {
+  with_quay(attorney, "", () => {
+    expect run_command("check deal.json") == CommandResult {
+      stdout: """
+        Project Quay, to be signed on 2027-03-01
+
+        Loan Agreement
+          Quay Fund LP, as Borrower: Ann Lee
+
+        Promissory Note
+          Quay Fund LP, as Maker: Cy Park
+
+        Advisory Agreement
+          Quay Fund LP, as Client: Cy Park
+          Dana Ruiz, as Adviser: Cy Park
+
+        4 pages: 4 ready, 0 held up.
+
+        """,
+    }
+  })
+}
+
+test "an attorney's line names the absent person, without a description" with scenarios {
+  with_quay(attorney, "", () => {
+    expect run_command("show deal.json advice") == CommandResult {
+      stdout: """
+        Quay Fund LP,
+        as Client
+
+
+        By: ____________________________________
+            Cy Park,
+              as attorney-in-fact for Bo Marsh,
+                acting as President of Quay GP LLC,
+                  acting as General Partner of Quay Fund LP
+
+        [Signature Page to Advisory Agreement]
+        Ref. advice/fund/c1942cad
+
+        ========================================================================
+
+        Dana Ruiz,
+        an individual,
+        as Adviser
+
+
+        By: ____________________________________
+            Cy Park,
+              as attorney-in-fact for Dana Ruiz
+
+        [Signature Page to Advisory Agreement]
+        Ref. advice/dana/7bb86543
+
+        """,
+    }
+  })
+}
+
+test "people who are back sign for themselves" with scenarios {
+  with_quay(attorney.replace("2027-03-01", "2027-03-06"), "", () => {
+    expect run_command("check deal.json") == CommandResult {
+      stdout: """
+        Project Quay, to be signed on 2027-03-06
+
+        Loan Agreement
+          Quay Fund LP, as Borrower: Ann Lee
+
+        Promissory Note
+          Quay Fund LP, as Maker: Bo Marsh
+
+        Advisory Agreement
+          Quay Fund LP, as Client: Bo Marsh
+          Dana Ruiz, as Adviser: Dana Ruiz
+
+        4 pages: 4 ready, 0 held up.
+
+        """,
+    }
+  })
+}
+
+test "the attorney is the signer in the list of returns" with scenarios {
+  with_quay(attorney, "advice/dana/7bb86543 cy\nadvice/fund/c1942cad bo\n", () => {
+    expect run_command("status deal.json --returned back.txt") == CommandResult {
+      exit_code: 1,
+      stdout: """
+        Project Quay, to be signed on 2027-03-01
+
+        Loan Agreement: 0 of 1 signed
+        Promissory Note: 0 of 1 signed
+        Advisory Agreement: 1 of 2 signed
+
+        Awaited from Ann Lee
+          loan/fund/9c1dbfd5 ann
+
+        Awaited from Cy Park
+          note/fund/94f6128f cy
+          advice/fund/c1942cad cy
+
+        Not counted
+          line 2: advice/fund/c1942cad bo (not its signer)
+
+        Documents complete: 0 of 3.
+
+        """,
+    }
+  })
+}
+
+test "a company can't be an attorney" with scenarios {
+  with_quay(attorney.replace(`"attorney": "cy"},`, `"attorney": "gp"},`), "", () => {
+    expect run_command("check deal.json") == CommandResult {
+      exit_code: 2,
+      stderr: "packets: deal.json: people.bo.attorney: must be another person's id\n",
+    }
+  })
+}

@@ -55,7 +55,10 @@ pub fn Model.needs_two(self, company: Company, record: Authority) -> Bool {
 pub fn Model.ways(self, id: Id, above: [Id] = []) -> List<Way> {
   if above.has(id) { return [] }
   company = @deal.companies.get(id) else {
-    return if @is_away(id) { [] } else { [Way { chain: :person(id), people: [id] }] }
+    if not @is_away(id) { return [Way { chain: :person(id), people: [id] }] }
+    some(some(attorney)) = @deal.people[id].attorney else return []
+    if @is_away(attorney) { return [] }
+    return [Way { chain: :by_attorney(id, attorney), people: [attorney] }]
   }
 
   records = company.signers.filter(record => @is_covered_by(record))
@@ -192,6 +195,15 @@ pub fn Model.page(self, party: Id, chain: Chain?) -> ModelPage {
 fn model_lines(chain: Chain, party: Id, deal: Deal) -> List<ModelLine> {
   (company, links): (Id, List<Link>) = match chain {
     :person(person) => return [ModelLine { person, words: [deal.people[person].name] }]
+    :by_attorney(person, attorney) => return [
+      ModelLine {
+        person: attorney,
+        words: [
+          "{deal.people[attorney].name},",
+          "as attorney-in-fact for {deal.people[person].name}",
+        ],
+      },
+    ]
     :alone(company, link) => (company, [link])
     :jointly(company, first, second) => (company, [first, second])
   }

@@ -38,7 +38,7 @@ pub fn signature_pages(deal: Deal, pages: [Page]) -> Text {
 fn signature_page(wording: Wording) -> Text {
   var text = "{wording.heading.join("\n")}\n"
   for line in wording.lines {
-    by = if line.is_for_company() { "By: " } else { "" }
+    by = if line.is_for_another() { "By: " } else { "" }
     text.add("\n\n{by}{"_".repeat(36)}\n")
     for depth, words in line.words { text.add("{" ".repeat(by.size + 2 * depth)}{words}\n") }
   }

@@ -124,7 +124,7 @@ fn signature_line(line: SignatureLine, signer: Id) -> Html {
   claim is_marked(result) == (line.person == signer)
 
   flag: Html = if line.person == signer { `<div class="flag">Sign here ►</div>` } else { "" }
-  rule: Html = if line.is_for_company() {
+  rule: Html = if line.is_for_another() {
     `<div class="line company">By:<span></span></div>`
   } else {
     `<div class="line"><span></span></div>`

@@ -60,6 +60,14 @@ pub fn deal_with(companies: [(Id, Company)]) -> Deal {
   }
 }
 
+// The same, with Xan and Yul, who are both away and have Cy as their attorney.
+pub fn deal_with_attorney(companies: [(Id, Company)]) -> Deal {
+  var deal = deal_with(companies)
+  deal.people["xan"] = Person { name: "Xan", away: [Period {}], attorney: "cy" }
+  deal.people["yul"] = Person { name: "Yul", away: [Period {}], attorney: "cy" }
+  deal
+}
+
 pub const company_ids: List<Id> = ["a", "b", "c", "d", "e"]
 
 // Five companies that sign for each other at random, and compete for a few people. Some records

@@ -4,8 +4,10 @@ part search_proof
 import ./authority {
   Occasion, is_authorized, is_enough_alone, is_available, needs_second_signature, refusal,
 }
-import ./chain { Chain, Link, cannot_sign, hands, involves, is_empowered, is_sound, share_nobody }
-import ./deal { Authority, Company, Deal, Id, is_coherent, is_known }
+import ./chain {
+  Chain, Link, cannot_sign, involves, is_empowered, is_named, is_sound, share_nobody,
+}
+import ./deal { Authority, Company, Deal, Id, Person, is_coherent, is_known }
 
 // The searches that have failed, which aren't tried again. Each is a company and the people that it
 // had to do without. They only hold for one occasion.
@@ -56,13 +58,7 @@ fn Search.sign(self, id: Id, barred: [Id], edit dead_ends: DeadEnds) -> Chain? {
   claim @can_trust(dead_ends) and dead_ends.extends(old dead_ends, barred)
 
   if @path.has(id) { return none }
-  if @deal.people.get(id) is some(person) {
-    return if is_available(person, @occasion.date) and not barred.has(id) {
-      :person(id)
-    } else {
-      none
-    }
-  }
+  if @deal.people.get(id) is some(person) { return @sign_line(id, person, barred) }
 
   attempt = (id, barred.sorted())
   if dead_ends.searches.has(attempt) {
@@ -88,6 +84,15 @@ fn Search.sign(self, id: Id, barred: [Id], edit dead_ends: DeadEnds) -> Chain? {
   }
 
   found
+}
+
+// Someone who's away signs by their attorney, who has to do it in person.
+fn Search.sign_line(self, id: Id, person: Person, barred: [Id]) -> Chain? {
+  if barred.has(id) { return none }
+  if is_available(person, @occasion.date) { return :person(id) }
+  attorney = try person.attorney_id()
+  can_act = is_available(@deal.people[attorney], @occasion.date) and not barred.has(attorney)
+  if can_act { :by_attorney(id, attorney) } else { none }
 }
 
 // Goes down the company's list until a signer can sign alone, or together with an earlier one.
@@ -193,8 +198,8 @@ fn Search.separate(
     return best
   }
 
-  first_people = first.link.chain.people()
-  second_people = second.link.chain.people()
+  first_people = first.link.chain.everyone_named()
+  second_people = second.link.chain.everyone_named()
   contested = first_people.first_where(person => second_people.has(person))
     else return (copy first.link, copy second.link)
 
@@ -222,7 +227,7 @@ fn Search.separate(
 // the place of each record in its company's list, and a pair is placed by its later record.
 fn Search.rank(self, link: Link) -> List<Int> {
   match link.chain {
-    :person(_) => []
+    :person(_) | :by_attorney(_, _) => []
     :alone(company, only) => [@place(company, only), -1] + @rank(only)
     :jointly(company, first, second) =>
       [@place(company, second), @place(company, first)] + @rank(first) + @rank(second)

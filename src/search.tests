@@ -1,21 +1,28 @@
 import random
+import ./deal { Period }
 import ./model { Model }
 import ./samples {
-  company_ids, company_with, crowded_deal, deal_with, director, note, run_by, tangled_deal, two_of,
+  company_ids, company_with, crowded_deal, deal_with, deal_with_attorney, director, march, note,
+  run_by, tangled_deal, two_of,
 }
 
 fn sketch(chain: Chain) -> Text {
   match chain {
     :person(id) => id
+    :by_attorney(id, attorney) => "{attorney} for {id}"
     :alone(id, link) => "{id} > {sketch(link.chain)}"
     :jointly(id, first, second) => "{id} > ({sketch(first.chain)} + {sketch(second.chain)})"
   }
 }
 
 // Sketches how `party` signs the note.
-fn signing(party: Id, companies: [(Id, Company)]) -> Text {
+fn signing_in(deal: Deal, party: Id) -> Text {
   var dead_ends = DeadEnds.new()
-  sketch(find_chain(deal_with(companies), note(), party, edit dead_ends) else return "held")
+  sketch(find_chain(deal, note(), party, edit dead_ends) else return "held")
+}
+
+fn signing(party: Id, companies: [(Id, Company)]) -> Text {
+  signing_in(deal_with_attorney(companies), party)
 }
 
 test "people sign for themselves, unless they're away" {
@@ -101,6 +108,48 @@ test "a joint signer waits for another, and a sole signer doesn't" {
   expect signing("a", [("a", company_with([ann]))]) == "held"
   expect signing("a", [("a", company_with([ann, bob, director("cy")]))]) == "a > (ann + bob)"
   expect signing("a", [("a", company_with([ann, director("cy"), bob]))]) == "a > cy"
+}
+
+test "an attorney signs in the absent person's place, as a party or for a company" {
+  expect signing("xan", []) == "cy for xan"
+  expect signing("a", [("a", run_by(["xan", "ann"]))]) == "a > cy for xan"
+  expect signing("a", [("a", two_of(["xan", "ann", "bob"]))]) == "a > (cy for xan + ann)"
+}
+
+test "an attorney has the absent person's authority, and none of their own" {
+  var a = run_by(["xan", "cy"])
+  match each(0..4) {
+    0 => a.signers[0].may_sign = ["lease"]
+    1 => a.signers[0].up_to = 999.99
+    2 => a.signers[0].term = Period { until: march(14) }
+    else => a.signers[0].jointly = true
+  }
+
+  expect signing("a", [("a", a)]) == "a > cy"
+
+  a.signers.reverse()
+  a.signers[0].up_to = 1
+  expect signing("a", [("a", a)]) == "held"
+}
+
+test "someone who isn't away signs for themselves, and their attorney is no second signer" {
+  var deal = deal_with_attorney([("a", two_of(["xan", "b"])), ("b", run_by(["xan"]))])
+  deal.people["xan"].away = []
+  expect signing_in(deal, "xan") == "xan" and signing_in(deal, "a") == "held"
+}
+
+test "an attorney who's away can't act, and their own attorney doesn't step in" {
+  var deal = deal_with_attorney([("a", run_by(["xan", "bob"]))])
+  deal.people["cy"] = Person { name: "Cy", away: [Period {}], attorney: "ann" }
+  expect signing_in(deal, "xan") == "held" and signing_in(deal, "a") == "a > bob"
+}
+
+test "an attorney can't give both of two signatures" {
+  other: Id = each("cy", "yul")
+  expect signing("a", [("a", two_of(["xan", other]))]) == "held"
+  expect signing("a", [("a", two_of(["xan", other, "ann"]))]) == "a > (cy for xan + ann)"
+  expect signing("a", [("a", two_of(["b", other])), ("b", run_by(["xan", "bob"]))])
+    .starts_with("a > (b > bob + cy")
 }
 
 // A slow model for a tangled deal, which lists every group of people that could sign for `id`.

@@ -3,7 +3,7 @@ part of search
 
 // The chain is a way for `id` to sign that avoids both the path and the barred people.
 spec fn Search.fits(self, chain: Chain, id: Id, barred: [Id]) -> Bool {
-  @allows(chain, id) and every person in barred { not hands(chain).has(person) }
+  @allows(chain, id) and every person in barred { not is_named(person, chain) }
 }
 
 spec fn Search.is_hopeless(self, id: Id, barred: [Id]) -> Bool {
@@ -91,7 +91,7 @@ proof fn no_signer_is_no_way(search: Search, below: Search, id: Id, barred: [Id]
   prove every chain: Chain { not search.fits(chain, id, barred) } by {
     if search.fits(chain, id, barred) {
       match chain {
-        :person(_) => {}
+        :person(_) | :by_attorney(_, _) => {}
         :alone(_, link) => { prove below.fits(link.chain, link.authority.signer, barred) }
         :jointly(_, first, second) => {
           prove below.fits(first.chain, first.authority.signer, barred)
@@ -109,7 +109,7 @@ proof fn avoids_the_hopeless(search: Search, hopeless: Id, barred: [Id], chain: 
   claim not involves(chain, hopeless)
 
   match chain {
-    :person(_) => {}
+    :person(_) | :by_attorney(_, _) => {}
     :alone(_, link) =>
       avoids_the_hopeless(search, hopeless, barred, link.chain, link.authority.signer)
     :jointly(_, first, second) => {

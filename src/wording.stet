@@ -12,11 +12,12 @@ pub data Wording {
   reference: Text,
 }
 
-// `words` go under the line. They are the person's name, and then one capacity for each company
-// from there up to the party, each nested in the one before.
+// `words` go under the line. They are the person's name, whom they're attorney for if anyone, and
+// one capacity for each company from there up to the party, each nested in the one before.
 pub data SignatureLine { person: Id, words: List<Text> }
 
-pub fn SignatureLine.is_for_company(self) -> Bool { @words.size > 1 }
+// A line that's signed for a company or for someone else begins with "By:".
+pub fn SignatureLine.is_for_another(self) -> Bool { @words.size > 1 }
 
 spec fn recorded_name(id: Id, deal: Deal) -> [u8] {
   if deal.people.get(id) is some(person) { return person.name.bytes }
@@ -53,11 +54,17 @@ spec fn capacity(link: Link, company: Id, party: Id, deal: Deal) -> [u8] {
   }
 }
 
-// Lists the phrases under each line: the person's name, and then a capacity for each link from
-// that person up to the top of the chain.
+// Lists the phrases under each line: the person's name, whom they're attorney for if anyone, and
+// then a capacity for each link from there up to the top of the chain.
 spec fn line_phrases(chain: Chain, party: Id, deal: Deal) -> [[[u8]]] {
   match chain {
     :person(person) => [[recorded_name(person, deal)]]
+    :by_attorney(person, attorney) => [
+      [
+        recorded_name(attorney, deal),
+        "as attorney-in-fact for ".bytes + recorded_name(person, deal),
+      ],
+    ]
     :alone(company, link) =>
       each_with(line_phrases(link.chain, party, deal), capacity(link, company, party, deal))
     :jointly(company, first, second) => each_with(
@@ -130,6 +137,12 @@ fn signature_lines(deal: Deal, party: Id, chain: Chain, capacities: [Text]) -> L
     :person(person) => [
       SignatureLine { person, words: with_commas([Text(deal.name_of(person))] + capacities) },
     ]
+    :by_attorney(person, attorney) => signature_lines(
+      deal,
+      party,
+      :person(attorney),
+      ["as attorney-in-fact for {deal.name_of(person)}"] + capacities,
+    )
     :alone(company, link) => lines_through(deal, party, company, link, capacities)
     :jointly(company, first, second) => lines_through(deal, party, company, first, capacities)
       + lines_through(deal, party, company, second, capacities)
