@@ -133,10 +133,14 @@ fn Recall.chains(self, id: Id, path: [Id], edit dead_ends: Set<Id>) -> List<Chai
 
   if path.has(id) or dead_ends.has(id) { return [] }
   if @deal.people.get(id) is some(person) {
-    is_free =
-      is_available(person, @occasion.date) or (@cure is some(:absence(ended)) and ended == id)
-    can_sign = @returned.has(@reference, id) or (@may_lack_one and is_free)
-    return if can_sign { [:person(id)] } else { [] }
+    // An attorney's line stands whether or not the person is still away.
+    var lines = List<Chain>()
+    if @can_sign(id) { lines.push(:person(id)) }
+    if person.attorney_id() is some(attorney) and @can_sign(attorney) {
+      lines.push(:by_attorney(id, attorney))
+    }
+
+    return lines
   }
 
   company = @deal.companies[id]
@@ -172,6 +176,13 @@ fn Recall.chains(self, id: Id, path: [Id], edit dead_ends: Set<Id>) -> List<Chai
   found
 }
 
+// This person's sheet is back, or could be the one that's missing.
+fn Recall.can_sign(self, id: Id) -> Bool {
+  is_free = is_available(@deal.people[id], @occasion.date)
+    or (@cure is some(:absence(ended)) and ended == id)
+  @returned.has(@reference, id) or (@may_lack_one and is_free)
+}
+
 // Pairs the links in both orders, even where one would do. One side has to have all its sheets
 // back.
 fn Recall.pairs(self, id: Id, links: [Link]) -> List<Chain> {
@@ -184,8 +195,9 @@ fn Recall.pairs(self, id: Id, links: [Link]) -> List<Chain> {
       and share_nobody(first.chain, second.chain)
   }
 
-  people = links.map(link => link.chain.people())
-  is_signed = people.map(side => side.all(person => @returned.has(@reference, person)))
+  people = links.map(link => link.chain.everyone_named())
+  is_signed =
+    links.map(link => link.chain.people().all(person => @returned.has(@reference, person)))
   var pairs = List<Chain>()
   for at, one in links {
     if not is_signed[at] { continue }

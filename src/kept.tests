@@ -1,14 +1,15 @@
 import ./deal { Period }
-import ./model { model_pages }
+import ./model { Model, model_pages }
 import ./pages { all_pages }
 import ./samples {
-  as_returns, company_with, deal_with, director, draw_returns, march, run_by, two_of, varied_deals,
+  as_returns, company_with, deal_with, deal_with_attorney, director, draw_returns, march, run_by,
+  two_of, varied_deals,
 }
 import ./wording { word_page }
 
 // Lists the sheets that these people were sent for the note, when the records were these.
 fn sheets(people: [Id], companies: [(Id, Company)]) -> Text {
-  var deal = deal_with(companies)
+  var deal = deal_with_attorney(companies)
   deal.people["zoe"].away = []
   wording = word_page(deal, all_pages(deal)[0]) else panic("the page was held up")
   people.map(person => "{wording.reference} {person}\n").join("")
@@ -16,7 +17,11 @@ fn sheets(people: [Id], companies: [(Id, Company)]) -> Text {
 
 // Names the note's signers now, with a tick for each sheet that's back.
 fn signers(companies: [(Id, Company)], back: Str) -> Text {
-  page = all_pages(deal_with(companies), returns.parse(back))[0]
+  signers_in(deal_with_attorney(companies), back)
+}
+
+fn signers_in(deal: Deal, back: Str) -> Text {
+  page = all_pages(deal, returns.parse(back))[0]
   :ready(chain) = page.status else return "held"
   chain.people()
     .map(person => if page.back.has(person) { "{person} ✓" } else { "{person}" })
@@ -97,6 +102,59 @@ test "forty companies that all sign for each other don't stall the search for a 
 
   preferred = tangle + [("a", run_by(["c0"]))]
   expect signers(preferred, sheets(["bob"], preferred)) == "bob ✓"
+}
+
+test "an attorney's sheet stands whoever is away now, but only while they're the attorney" {
+  companies: [(Id, Company)] = [("a", run_by(["xan", "ann"]))]
+  back = sheets(["cy"], companies)
+  var deal = deal_with_attorney(companies)
+  if each(true, false) { deal.people["xan"].away = [] }
+  if each(true, false) { deal.people["cy"].away = [Period {}] }
+  expect signers_in(deal, back) == "cy ✓"
+
+  if each(true, false) {
+    deal.people["xan"].attorney = "bob"
+  } else {
+    deal.people["xan"].attorney = none
+  }
+
+  expect not signers_in(deal, back).contains("cy")
+}
+
+test "an attorney's sheet doesn't stand beyond the absent person's records" {
+  back = sheets(["cy"], [("a", run_by(["xan"]))])
+  a = company_with([Authority { ..director("xan"), up_to: 999.99 }, director("cy")])
+  expect signers([("a", a)], back) == "cy"
+}
+
+test "an attorney's missing sheet is still awaited once the person is back, unless they're away" {
+  companies: [(Id, Company)] = [("a", two_of(["xan", "ann"]))]
+  back = sheets(["ann"], companies)
+  var deal = deal_with_attorney(companies)
+  deal.people["xan"].away = []
+  expect signers_in(deal, back) == "cy, ann ✓"
+
+  deal.people["cy"].away = [Period {}]
+  expect signers_in(deal, back) == "xan, ann"
+}
+
+test "a line that was signed in person stands, but an attorney can't supply its missing sheet" {
+  var deal = deal_with_attorney([("a", two_of(["xan", "ann"]))])
+  deal.people["xan"].away = []
+  reference = model_pages(deal)[0].reference
+  deal.people["xan"].away = [Period {}]
+  expect signers_in(deal, "{reference} xan") == "xan ✓, ann"
+  expect signers_in(deal, "{reference} ann\n{reference} cy") == "cy, ann"
+}
+
+test "no list can make a person and their own attorney count as two signers" {
+  deal = deal_with_attorney([("a", two_of(["xan", "b"])), ("b", run_by(["xan"]))])
+  in_person = Link { authority: director("xan"), chain: :person("xan") }
+  by_cy = Link { authority: director("xan"), chain: :by_attorney("xan", "cy") }
+  block: Chain =
+    :jointly("a", in_person, Link { authority: director("b"), chain: :alone("b", by_cy) })
+  reference = Model { deal, document: "note" }.page("a", block).reference
+  expect signers_in(deal, "{reference} xan\n{reference} cy") == "held"
 }
 
 test "each page has the block that a search of every possibility gives it" (seed: u64) {

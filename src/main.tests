@@ -557,3 +557,62 @@ test "a company can't be an attorney" with scenarios {
     }
   })
 }
+
+test "an attorney's sheets are kept once the absent people are back" with scenarios {
+  with_quay(
+    attorney.replace("2027-03-01", "2027-03-06"),
+    "advice/fund/c1942cad cy\nadvice/dana/7bb86543 cy\n",
+    () => {
+      expect run_command("status deal.json --returned back.txt") == CommandResult {
+        exit_code: 1,
+        stdout: """
+          Project Quay, to be signed on 2027-03-06
+
+          Loan Agreement: 0 of 1 signed
+          Promissory Note: 0 of 1 signed
+          Advisory Agreement: complete
+
+          Awaited from Ann Lee
+            loan/fund/9c1dbfd5 ann
+
+          Awaited from Bo Marsh
+            note/fund/d7c545ad bo
+
+          Documents complete: 1 of 3.
+
+          """,
+      }
+    },
+  )
+}
+
+test "an attorney's sheet doesn't count once the deal stops naming them" with scenarios {
+  deal = attorney.replace("2027-03-01", "2027-03-06").replace(`, "attorney": "cy"}` + "\n", "}\n")
+  with_quay(deal, "advice/fund/c1942cad cy\nadvice/dana/7bb86543 cy\n", () => {
+    expect run_command("status deal.json --returned back.txt") == CommandResult {
+      exit_code: 1,
+      stdout: """
+        Project Quay, to be signed on 2027-03-06
+
+        Loan Agreement: 0 of 1 signed
+        Promissory Note: 0 of 1 signed
+        Advisory Agreement: 1 of 2 signed
+
+        Awaited from Ann Lee
+          loan/fund/9c1dbfd5 ann
+
+        Awaited from Bo Marsh
+          note/fund/d7c545ad bo
+
+        Awaited from Dana Ruiz
+          advice/dana/2b48cd8d dana
+
+        Not counted
+          line 2: advice/dana/7bb86543 cy (another draft)
+
+        Documents complete: 0 of 3.
+
+        """,
+    }
+  })
+}

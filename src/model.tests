@@ -92,10 +92,15 @@ fn keep_if_new(edit ways: List<Way>, chain: Chain, people: [Id]) {
 }
 
 // Lists every block that the records allow, whoever is away. Any two signers make a pair, in either
-// order.
+// order, and any line may be signed by its person's attorney.
 fn Model.blocks(self, id: Id, above: [Id] = []) -> List<Way> {
   if above.has(id) { return [] }
-  company = @deal.companies.get(id) else return [Way { chain: :person(id), people: [id] }]
+  company = @deal.companies.get(id) else {
+    own = Way { chain: :person(id), people: [id] }
+    some(some(attorney)) = @deal.people[id].attorney else return [own]
+    return [own, Way { chain: :by_attorney(id, attorney), people: [attorney] }]
+  }
+
   records = company.signers.filter(record => @is_covered_by(record))
   options = records.map(record => @blocks(record.signer, above + [id]))
   var blocks = List<Way>()
@@ -109,7 +114,7 @@ fn Model.blocks(self, id: Id, above: [Id] = []) -> List<Way> {
       for other_at, other in records {
         if other.signer == record.signer { continue }
         for right in options[other_at] {
-          if left.people.any(person => right.people.has(person)) { continue }
+          if on_the_lines(left.chain).has_any(on_the_lines(right.chain)) { continue }
           second = Link { authority: other, chain: right.chain }
           blocks.push(Way {
             chain: :jointly(id, first, second),
@@ -121,6 +126,16 @@ fn Model.blocks(self, id: Id, above: [Id] = []) -> List<Way> {
   }
 
   blocks
+}
+
+// Everyone who signs a line or is signed for.
+fn on_the_lines(chain: Chain) -> Set<Id> {
+  match chain {
+    :person(person) => Set.of([person])
+    :by_attorney(person, attorney) => Set.of([person, attorney])
+    :alone(_, link) => on_the_lines(link.chain)
+    :jointly(_, first, second) => on_the_lines(first.chain).union(on_the_lines(second.chain))
+  }
 }
 
 // A line of the list of returns, as a reference and a signer.
