@@ -59,7 +59,8 @@
   to sign. Where two signers need the same person, it also lists the records below them that can't be
   used, or not alone, since mending one may free that person. The list doesn't say which will.
 - A hold also names any other absence or record that alone keeps a signed block from being kept. That
-  can only add a line if a sheet of that page is back from someone who's away.
+  can only add a line if a sheet of that page is back from someone who's away. The absence may be an
+  attorney's, even though the person they act for is back.
 - A person's `attorney` has to be another person's id. Even `null` is refused.
 - Someone who isn't away signs for themselves. While they're away, their attorney signs their lines, as
   a party or for a company, with their place among the signers and their scope, limit and term.

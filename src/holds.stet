@@ -1,7 +1,7 @@
 // Explains why a party can't sign, so that the legal team knows which record to look at.
 import ./authority {
-  Occasion, Refusal, is_authorized, is_enough_alone, is_present, is_true_of, needs_second_signature,
-  refusal,
+  Occasion, Refusal, is_authorized, is_enough_alone, is_present, is_true_of, is_available,
+  needs_second_signature, refusal,
 }
 import ./chain { Chain, Link, cannot_sign, involves, is_sound }
 import ./deal { Authority, Deal, Id, is_coherent, is_known }
@@ -9,7 +9,13 @@ import ./kept { Cure, Slot }
 import ./returns { Returns }
 import ./search { DeadEnds, find_chain }
 
-type Reason = party_away(Id) | no_signers(company: Id) | record(company: Id, Authority, Obstacle)
+type Reason =
+  | party_away(Id)
+  | no_signers(company: Id)
+  | record(company: Id, Authority, Obstacle)
+  | signed_for(person: Id, attorney: Id)  // The attorney may be needed on another line.
+  // The person is back, but a signed block has this line.
+  | attorney_away(person: Id, attorney: Id)
 
 // What keeps one of a company's records from being enough.
 type Obstacle =
@@ -22,6 +28,17 @@ type Obstacle =
 
 spec fn is_away(id: Id, deal: Deal, occasion: Occasion) -> Bool {
   deal.people.get(id) is some(person) and not is_present(person, occasion.date)
+}
+
+// The person is away, and so is their attorney if they have one.
+spec fn is_out_of_reach(id: Id, deal: Deal, occasion: Occasion) -> Bool {
+  is_away(id, deal, occasion) and every attorney: Id {
+    not is_attorney_for(attorney, id, deal) or is_away(attorney, deal, occasion)
+  }
+}
+
+spec fn is_attorney_for(attorney: Id, id: Id, deal: Deal) -> Bool {
+  deal.people.get(id) is some(person) and person.attorney_id() == attorney
 }
 
 // Each company on the path is a recorded signer of the one before it.
@@ -47,16 +64,19 @@ spec fn Obstacle.is_true(self, id: Id, record: Authority, deal: Deal, occasion: 
       and not is_enough_alone(company, record, occasion)
       and cannot_sign(id, deal, occasion)
     :not_alone => not is_enough_alone(company, record, occasion)
-    :away => is_away(record.signer, deal, occasion)
+    :away => is_out_of_reach(record.signer, deal, occasion)
     :stuck => deal.companies.has(record.signer) and cannot_sign(record.signer, deal, occasion)
   }
 }
 
 spec fn Reason.is_true(self, deal: Deal, occasion: Occasion) -> Bool {
   match self {
-    :party_away(id) => is_away(id, deal, occasion)
+    :party_away(id) => is_out_of_reach(id, deal, occasion)
     :no_signers(id) => deal.companies.get(id) is some(company) and company.signers.is_empty()
     :record(id, record, obstacle) => obstacle.is_true(id, record, deal, occasion)
+    :signed_for(id, attorney) => is_attorney_for(attorney, id, deal) and is_away(id, deal, occasion)
+    :attorney_away(id, attorney) =>
+      is_attorney_for(attorney, id, deal) and is_away(attorney, deal, occasion)
   }
 }
 
@@ -74,21 +94,40 @@ table describe(obstacle: Obstacle) -> Str {
 
 fn Reason.line(self, deal: Deal) -> Text {
   match self {
-    :party_away(id) => "{deal.name_of(id)} {describe(:away)}"
+    :party_away(id) => "{deal.name_of(id)} {describe(:away)}{attorney_too(id, deal)}"
     :no_signers(id) => "{deal.name_of(id)} has no recorded signer"
-    :record(id, record, obstacle) =>
-      "{deal.name_of(record.signer)}, {record.title} of {deal.name_of(id)}, {describe(obstacle)}"
+    :record(
+      id, record, obstacle,
+    ) => "{deal.name_of(record.signer)}, {record.title} of {deal.name_of(id)}, {describe(obstacle)}"
+      + if obstacle is :away { attorney_too(record.signer, deal) } else { "" }
+    :signed_for(id, attorney) => "{deal.name_of(id)} {describe(:away)}, "
+      + "and their attorney, {deal.name_of(attorney)}, can't give two signatures"
+    :attorney_away(id, attorney) =>
+      "{deal.name_of(attorney)}, attorney-in-fact for {deal.name_of(id)}, {describe(:away)}"
   }
 }
 
+// Ends the sentence about someone who's out of reach.
+fn attorney_too(id: Id, deal: Deal) -> Text {
+  attorney = deal.people[id].attorney_id() else return ""
+  ", and so is their attorney, {deal.name_of(attorney)}"
+}
+
 // Lists what a reader of this reason could try mending.
-fn Reason.cures(self) -> List<Cure> {
+fn Reason.cures(self, deal: Deal) -> List<Cure> {
   match self {
-    :party_away(id) => [:absence(id)]
+    :party_away(id) => absences(id, deal)
     :no_signers(_) => []
-    :record(id, record, :away) => [:absence(record.signer), :limits(id, record)]
+    :record(id, record, :away) => absences(record.signer, deal) + [:limits(id, record)]
     :record(id, record, _) => [:limits(id, record)]
+    :signed_for(id, _) => [:absence(id)]
+    :attorney_away(_, attorney) => [:absence(attorney)]
   }
+}
+
+fn absences(id: Id, deal: Deal) -> List<Cure> {
+  attorney = deal.people[id].attorney_id() else return [:absence(id)]
+  [:absence(id), :absence(attorney)]
 }
 
 // Returns a line for each record in the way.
@@ -105,7 +144,7 @@ pub fn explain(slot: Slot, returned: Returns, edit dead_ends: DeadEnds) -> List<
   // Nobody can stand in on a block that has the sheet of someone who's away. So a record that
   // otherwise makes no difference may be all that keeps that block from releasing the page.
   if slot.has_sheet_from_someone_away(returned) {
-    var named = reasons.flat_map(reason => reason.cures())
+    var named = reasons.flat_map(reason => reason.cures(slot.deal))
     for reason in find_reasons(
       slot.deal,
       slot.occasion,
@@ -113,7 +152,7 @@ pub fn explain(slot: Slot, returned: Returns, edit dead_ends: DeadEnds) -> List<
       is_thorough: true,
       edit dead_ends,
     ) {
-      cures = reason.cures()
+      cures = reason.cures(slot.deal)
       if cures.any(
         cure => not named.has(cure) and slot.kept_block(none, returned, cure) is not none
       ) {
@@ -201,8 +240,24 @@ fn Explanation.add_company(
   for signer in able {
     if deal.companies.has(signer) {
       @add_company(deal, occasion, path + [signer], is_stuck: false, edit dead_ends)
+    } else if find_absence(deal, occasion, signer, @is_thorough) is some(reason) {
+      @reasons.push_unique(reason)
     }
   }
+}
+
+// Finds an absence that may be in the way, although this person's line can be signed.
+fn find_absence(deal: Deal, occasion: Occasion, id: Id, is_thorough: Bool) -> Reason? {
+  claim if result is some(reason) { reason.is_true(deal, occasion) }
+
+  person = deal.people[id]
+  attorney = try person.attorney_id()
+  if not is_available(person, occasion.date) { return :signed_for(id, attorney) }
+  if is_thorough and not is_available(deal.people[attorney], occasion.date) {
+    return :attorney_away(id, attorney)
+  }
+
+  none
 }
 
 spec fn ends_in_a_company(path: [Id], is_stuck: Bool, deal: Deal, occasion: Occasion) -> Bool {

@@ -3,13 +3,13 @@ import ./deal { Company, Period }
 import ./model { Model, Returned, model_pages, name_and_description }
 import ./pages { all_pages }
 import ./samples {
-  as_returns, company_ids, company_with, crowded_deal, deal_with, director, march, note, run_by,
-  tangled_deal, two_of, varied_deals,
+  as_returns, company_ids, company_with, crowded_deal, deal_with, deal_with_attorney, director,
+  march, note, run_by, tangled_deal, two_of, varied_deals,
 }
 
 fn why_held(party: Id, companies: [(Id, Company)], occasion: Occasion = note()) -> Text {
   var dead_ends = DeadEnds.new()
-  deal = deal_with(companies)
+  deal = deal_with_attorney(companies)
   explain(Slot { deal, occasion, party, roles: [] }, Returns.new(), edit dead_ends).join("\n")
 }
 
@@ -81,6 +81,25 @@ test "a company that has one of its two signers isn't said to have nobody" {
     Ann, Director of B LLC, can sign, but a second signer is needed, with a different person
     Zoe, Director of B LLC, is away on the signing date
     """
+}
+
+test "where an attorney would give both signatures, the hold says who's away" {
+  expect why_held("a", [("a", two_of(["xan", "cy"]))]) == """
+    Xan, Director of A LLC, can sign, but a second signer is needed, with a different person
+    Cy, Director of A LLC, can sign, but a second signer is needed, with a different person
+    Xan is away on the signing date, and their attorney, Cy, can't give two signatures
+    """
+  expect why_held("a", [("a", two_of(["b", "yul"])), ("b", run_by(["xan"]))]) == """
+    B LLC, Director of A LLC, can sign, but a second signer is needed, with a different person
+    Yul, Director of A LLC, can sign, but a second signer is needed, with a different person
+    Xan is away on the signing date, and their attorney, Cy, can't give two signatures
+    Yul is away on the signing date, and their attorney, Cy, can't give two signatures
+    """
+}
+
+test "an absence that an attorney covers isn't named where there's just no second signer" {
+  expect why_held("a", [("a", two_of(["xan"]))])
+    == "Xan, Director of A LLC, can sign, but a second signer is needed, with a different person"
 }
 
 test "every hold is traced to a cause" (seed: u64) {
@@ -251,6 +270,34 @@ test "a hold names what alone keeps a signed block from standing" {
   expect all_pages(deal, as_returns([("note/a/00000000", "zoe")]))[0].status == :held(usual)
   expect all_pages(deal, as_returns([(reference, "zoe")]))[0].status
     == :held(usual + ["Ann, Director of B LLC, {obstacle}"])
+}
+
+test "a hold names the person or the attorney whose sheet of a signed block is missing" {
+  (then_away, now_away, line): (Id, Id, Text) = each(
+    ("xan", "cy", "Cy, attorney-in-fact for Xan, is away on the signing date"),
+    (
+      "cy",
+      "xan",
+      "Xan is away on the signing date, and their attorney, Cy, can't give two signatures",
+    ),
+  )
+
+  var deal = deal_with_attorney([("a", two_of(["xan", "zoe"]))])
+  for id, edit person in deal.people {
+    person.away = if id == then_away { [Period {}] } else { [] }
+  }
+
+  back = as_returns([(model_pages(deal)[0].reference, "zoe")])
+  for id, edit person in deal.people {
+    person.away = if id == now_away or id == "zoe" { [Period {}] } else { [] }
+  }
+
+  usual: List<Text> = [
+    "Xan, Director of A LLC, can sign, but a second signer is needed, with a different person",
+    "Zoe, Director of A LLC, is away on the signing date",
+  ]
+  expect all_pages(deal)[0].status == :held(usual)
+  expect all_pages(deal, back)[0].status == :held(usual + [line])
 }
 
 test "a hold doesn't repeat a cure that it has named already" {

@@ -616,3 +616,32 @@ test "an attorney's sheet doesn't count once the deal stops naming them" with sc
     }
   })
 }
+
+test "a hold says when the attorney is away too" with scenarios {
+  deal = attorney.replace(`"Cy Park"`, `"Cy Park", "away": [{}], "attorney": "ann"`)
+  with_quay(deal, "", () => {
+    expect run_command("check deal.json") == CommandResult {
+      exit_code: 1,
+      stdout: """
+        Project Quay, to be signed on 2027-03-01
+
+        Loan Agreement
+          Quay Fund LP, as Borrower: Ann Lee
+
+        Promissory Note
+          Quay Fund LP, as Maker: Ann Lee
+
+        Advisory Agreement
+          Quay Fund LP, as Client: HELD UP
+            - Quay GP LLC, General Partner of Quay Fund LP, has no way to sign.
+            - Bo Marsh, President of Quay GP LLC, is away on the signing date, and so is their attorney, Cy Park.
+            - Ann Lee, Treasurer of Quay GP LLC, has no authority for this document.
+          Dana Ruiz, as Adviser: HELD UP
+            - Dana Ruiz is away on the signing date, and so is their attorney, Cy Park.
+
+        4 pages: 2 ready, 2 held up.
+
+        """,
+    }
+  })
+}
