@@ -3,8 +3,8 @@ import ./deal { Company, Period }
 import ./model { Model, Returned, model_pages, name_and_description }
 import ./pages { all_pages }
 import ./samples {
-  as_returns, company_ids, company_with, crowded_deal, deal_with, deal_with_attorney, director,
-  march, note, run_by, tangled_deal, two_of, varied_deals,
+  add_attorneys, as_returns, company_ids, company_with, crowded_deal, deal_with, deal_with_attorney,
+  director, march, note, run_by, tangled_deal, two_of, varied_deals,
 }
 
 fn why_held(party: Id, companies: [(Id, Company)], occasion: Occasion = note()) -> Text {
@@ -127,6 +127,15 @@ fn reached_from(id: Id, deal: Deal) -> List<Id> {
   reached
 }
 
+// What a hold should say of a person who has no way to sign, or none if they have one.
+fn absence(model: Model, id: Id) -> Text? {
+  person = try model.deal.people.get(id)
+  if not model.is_away(id) { return none }
+  some(some(attorney)) = person.attorney else return "is away on the signing date"
+  if not model.is_away(attorney) { return none }
+  "is away on the signing date, and so is their attorney, {model.deal.people[attorney].name}"
+}
+
 // Says whether these words about one of a company's records are true. Each sentence is taken at its
 // word, as a reader would take it, and not as the obstacle that it was written for.
 fn is_so(words: Str, model: Model, id: Id, record: Authority) -> Bool {
@@ -145,9 +154,8 @@ fn is_so(words: Str, model: Model, id: Id, record: Authority) -> Bool {
       and not model.ways(signer, [id]).is_empty()
       and model.needs_two(deal.companies[id], record)
     "can't sign alone" => model.needs_two(deal.companies[id], record)
-    "is away on the signing date" => deal.people.has(signer) and model.is_away(signer)
     "has no way to sign" => deal.companies.has(signer) and model.ways(signer).is_empty()
-    else => false
+    else => absence(model, signer) is some(expected) and words == expected
   }
 }
 
@@ -157,11 +165,11 @@ test "a hold has one true line for each record in the way, and no other lines" (
       :held(lines) = page.status else continue
       model = Model { deal, document: page.document }
       if deal.people.get(page.party) is some(person) {
-        expect model.is_away(page.party) and lines == ["{person.name} is away on the signing date"]
+        expect absence(model, page.party) is some(words) and lines == ["{person.name} {words}"]
         continue
       }
 
-      var to_explain: List<Id> = [page.party], done = 0, line_count = 0
+      var to_explain: List<Id> = [page.party], done = 0, line_count = 0, signed_for = Set<Id>()
       while done < to_explain.size {
         id = to_explain[done]
         company = deal.companies[id]
@@ -192,13 +200,23 @@ test "a hold has one true line for each record in the way, and no other lines" (
           if said.has("has no way to sign")
               or (needs_other_people and usable.has(record) and deal.companies.has(record.signer)) {
             to_explain.push_unique(record.signer)
+          } else if needs_other_people and usable.has(record) and model.is_away(record.signer) {
+            signed_for.add(record.signer)
           }
         }
 
         done += 1
       }
 
-      expect lines.size == line_count
+      for id in signed_for {
+        some(some(attorney)) = deal.people[id].attorney else panic("their record is usable")
+        expect lines.has(
+          "{deal.people[id].name} is away on the signing date, "
+            + "and their attorney, {deal.people[attorney].name}, can't give two signatures"
+        )
+      }
+
+      expect lines.size == line_count + signed_for.size
     }
   }
 }
@@ -215,7 +233,10 @@ fn expect_each_cure_is_named(deal: Deal, back: [Returned] = []) {
         continue
       }
 
-      expect lines.any(line => line.starts_with(person.name) and line.contains(" is away "))
+      expect lines.any(
+        line => (line.starts_with(person.name) and line.contains(" is away "))
+          or line.ends_with(", and so is their attorney, {person.name}")
+      )
     }
 
     for id, company in deal.companies {
@@ -240,6 +261,8 @@ test "a hold names any absence or record that alone stands in its way" (seed: u6
     if rng.below(3) == 0 { person.away = [Period {}] }
   }
 
+  expect_each_cure_is_named(crowded)
+  add_attorneys(edit crowded, edit rng)
   expect_each_cure_is_named(crowded)
   expect_each_cure_is_named(varied_deals(seed, 1)[0])
 }
@@ -332,4 +355,35 @@ test "with sheets back too, a hold names any absence or record that alone is in 
   }
 
   expect_each_cure_is_named(deal, back)
+}
+
+test "with attorneys and sheets back, a hold names any absence or record that's alone in its way" (
+  seed: u64,
+) {
+  set_time_limit(120s)
+
+  // Some sheets of a block come back, and then people go away or return, whatever they did before.
+  var rng = random.new(seed)
+  people: List<Id> = ["ann", "bob", "cy", "xan", "yul", "zoe"]
+  for _ in 0..10 {
+    var deal = deal_with_attorney([("a", two_of(["b", "c"])), ("b", run_by([])), ("c", run_by([]))])
+    for id in List<Id>() + ["b", "c"] {
+      for _ in 0..=rng.below(2) {
+        deal.companies[id].signers.push(Authority {
+          ..director(people[rng.below(people.size)]),
+          jointly: rng.below(4) == 0,
+        })
+      }
+    }
+
+    add_attorneys(edit deal, edit rng)
+    page = model_pages(deal)[0]
+    back: List<Returned> =
+      page.lines.filter(_ => rng.below(3) > 0).map(line => (page.reference, line.person))
+    for _, edit person in deal.people {
+      person.away = if rng.below(2) == 0 { [Period {}] } else { [] }
+    }
+
+    expect_each_cure_is_named(deal, back)
+  }
 }

@@ -91,34 +91,39 @@ fn keep_if_new(edit ways: List<Way>, chain: Chain, people: [Id]) {
   if not ways.any(way => way.people == people) { ways.push(Way { chain, people }) }
 }
 
+// `people` sign the lines, and `named` also has those whom they sign for.
+data Block { chain: Chain, people: List<Id>, named: List<Id> }
+
 // Lists every block that the records allow, whoever is away. Any two signers make a pair, in either
 // order, and any line may be signed by its person's attorney.
-fn Model.blocks(self, id: Id, above: [Id] = []) -> List<Way> {
+fn Model.blocks(self, id: Id, above: [Id] = []) -> List<Block> {
   if above.has(id) { return [] }
   company = @deal.companies.get(id) else {
-    own = Way { chain: :person(id), people: [id] }
+    own = Block { chain: :person(id), people: [id], named: [id] }
     some(some(attorney)) = @deal.people[id].attorney else return [own]
-    return [own, Way { chain: :by_attorney(id, attorney), people: [attorney] }]
+    return [
+      own,
+      Block { chain: :by_attorney(id, attorney), people: [attorney], named: [id, attorney] },
+    ]
   }
 
   records = company.signers.filter(record => @is_covered_by(record))
   options = records.map(record => @blocks(record.signer, above + [id]))
-  var blocks = List<Way>()
+  var blocks = List<Block>()
   for at, record in records {
     for left in options[at] {
       first = Link { authority: record, chain: left.chain }
-      if not @needs_two(company, record) {
-        blocks.push(Way { chain: :alone(id, first), people: left.people })
-      }
+      if not @needs_two(company, record) { blocks.push(Block { ..left, chain: :alone(id, first) }) }
 
       for other_at, other in records {
         if other.signer == record.signer { continue }
         for right in options[other_at] {
-          if on_the_lines(left.chain).has_any(on_the_lines(right.chain)) { continue }
+          if left.named.any(person => right.named.has(person)) { continue }
           second = Link { authority: other, chain: right.chain }
-          blocks.push(Way {
+          blocks.push(Block {
             chain: :jointly(id, first, second),
-            people: (left.people + right.people).sorted(),
+            people: left.people + right.people,
+            named: left.named + right.named,
           })
         }
       }
@@ -126,16 +131,6 @@ fn Model.blocks(self, id: Id, above: [Id] = []) -> List<Way> {
   }
 
   blocks
-}
-
-// Everyone who signs a line or is signed for.
-fn on_the_lines(chain: Chain) -> Set<Id> {
-  match chain {
-    :person(person) => Set.of([person])
-    :by_attorney(person, attorney) => Set.of([person, attorney])
-    :alone(_, link) => on_the_lines(link.chain)
-    :jointly(_, first, second) => on_the_lines(first.chain).union(on_the_lines(second.chain))
-  }
 }
 
 // A line of the list of returns, as a reference and a signer.

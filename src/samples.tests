@@ -101,6 +101,7 @@ const person_ids: List<Id> = ["ann", "bob", "cy", "dee", "zoe"]
 
 // A tangled deal with three documents, in which every kind of rule covers some and not others.
 // Each record has its own title, and all the companies and people are parties to each document.
+// Half of these deals have attorneys.
 fn varied_deal(edit rng: random.Rng) -> Deal {
   var companies = List<(Id, Company)>()
   for id in company_ids { companies.push((id, draw_company(id, edit rng))) }
@@ -122,7 +123,19 @@ fn varied_deal(edit rng: random.Rng) -> Deal {
     deal.documents[id] = Document { title: "The {id}", kind, value: draw_amount(edit rng), parties }
   }
 
+  if rng.below(2) == 0 { add_attorneys(edit deal, edit rng) }
   deal
+}
+
+// Gives about half of the people an attorney, who may be anyone else, and sends half of those away.
+pub fn add_attorneys(edit deal: Deal, edit rng: random.Rng) {
+  people = deal.people.keys()
+  for id, edit person in deal.people {
+    if rng.below(2) == 0 { continue }
+    others = people.filter(other => other != id)
+    person.attorney = others[rng.below(others.size)]
+    if rng.below(2) == 0 { person.away = [Period {}] }
+  }
 }
 
 fn draw_company(id: Id, edit rng: random.Rng) -> Company {
@@ -231,9 +244,15 @@ pub fn draw_returns(deal: Deal, seed: u64) -> List<Returned> {
   back
 }
 
-// Follows one or two of each company's records, whatever they allow, to at most this depth.
+// Follows one or two of each company's records, whatever they allow, to at most this depth. Some
+// lines go to an attorney, who may not be the recorded one.
 fn draw_chain(deal: Deal, id: Id, depth: Int, edit rng: random.Rng) -> Chain? {
-  company = deal.companies.get(id) else return :person(id)
+  company = deal.companies.get(id) else {
+    if rng.below(20) == 0 { return :by_attorney(id, "ann") }
+    attorney = deal.people[id].attorney_id() else return :person(id)
+    return if rng.below(2) == 0 { :person(id) } else { :by_attorney(id, attorney) }
+  }
+
   if depth == 0 { return none }
   var records = copy company.signers, links = List<Link>()
   rng.shuffle(edit records)

@@ -2,8 +2,8 @@ import random
 import ./deal { Period }
 import ./model { Model }
 import ./samples {
-  company_ids, company_with, crowded_deal, deal_with, deal_with_attorney, director, march, note,
-  run_by, tangled_deal, two_of,
+  add_attorneys, company_ids, company_with, crowded_deal, deal_with, deal_with_attorney, director,
+  march, note, run_by, tangled_deal, two_of,
 }
 
 fn sketch(chain: Chain) -> Text {
@@ -205,8 +205,9 @@ test "where people are contested, each side still signs in the way that the mode
   seed: u64,
 ) {
   var rng = random.new(seed)
-  for _ in 0..10 {
-    deal = crowded_deal(edit rng)
+  for round in 0..20 {
+    var deal = crowded_deal(edit rng)
+    if round >= 10 { add_attorneys(edit deal, edit rng) }
     var dead_ends = DeadEnds.new()
     preferred = Model { deal, document: "note" }.ways("a").first().map(way => sketch(way.chain))
     expect find_chain(deal, note(), "a", edit dead_ends).map(chain => sketch(chain)) == preferred
