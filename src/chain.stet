@@ -142,3 +142,34 @@ pub proof fn each_line_has_its_own_person(chain: Chain, id: Id, deal: Deal, occa
     }
   }
 }
+
+// The same block, with each absent person on their own line.
+pub spec fn in_person(chain: Chain) -> Chain {
+  match chain {
+    :person(person) | :by_attorney(person, _) => :person(person)
+    :alone(company, link) => :alone(company, Link { ..link, chain: in_person(link.chain) })
+    :jointly(company, first, second) => :jointly(
+      company,
+      Link { ..first, chain: in_person(first.chain) },
+      Link { ..second, chain: in_person(second.chain) },
+    )
+  }
+}
+
+// Whatever attorneys may sign, the people they act for could have signed by the same records. So an
+// attorney adds no authority, and can't make one person count as two.
+pub proof fn attorneys_add_no_authority(chain: Chain, id: Id, deal: Deal, occasion: Occasion) {
+  require is_allowed(chain, id, deal, occasion)
+  claim is_allowed(in_person(chain), id, deal, occasion) and principals(in_person(chain)).is_empty()
+  claim every person in hands(in_person(chain)) { is_named(person, chain) }
+  claim every other: Id { involves(in_person(chain), other) == involves(chain, other) }
+
+  match chain {
+    :person(_) | :by_attorney(_, _) => {}
+    :alone(_, link) => attorneys_add_no_authority(link.chain, link.authority.signer, deal, occasion)
+    :jointly(_, first, second) => {
+      attorneys_add_no_authority(first.chain, first.authority.signer, deal, occasion)
+      attorneys_add_no_authority(second.chain, second.authority.signer, deal, occasion)
+    }
+  }
+}

@@ -183,7 +183,7 @@ fn find_reasons(
   claim not result.is_empty() and every reason in result { reason.is_true(deal, occasion) }
 
   if deal.people.has(party) {
-    prove not is_sound(:person(party), party, deal, occasion)
+    proof only_absence_stops_a_person(party, deal, occasion)
     return [:party_away(party)]
   }
 
@@ -289,7 +289,7 @@ fn find_obstacle(
   signer = authority.signer
   if refusal(authority, occasion) is some(refused) { return :refused(refused) }
   chain = find_chain(deal, occasion, signer, edit dead_ends) else {
-    prove not is_sound(:person(signer), signer, deal, occasion)
+    proof only_absence_stops_a_person(signer, deal, occasion)
     return if path.has(signer) { :loops } else if deal.people.has(signer) { :away } else { :stuck }
   }
 
@@ -300,6 +300,17 @@ fn find_obstacle(
   }
 
   if needs_second_signature(deal.companies[id], authority, occasion) { :not_alone } else { none }
+}
+
+proof fn only_absence_stops_a_person(id: Id, deal: Deal, occasion: Occasion) {
+  require is_coherent(deal) and cannot_sign(id, deal, occasion)
+  claim if deal.people.has(id) { is_out_of_reach(id, deal, occasion) }
+
+  prove not is_sound(:person(id), id, deal, occasion)
+
+  if deal.people.get(id) is some(person) and person.attorney_id() is some(attorney) {
+    prove not is_sound(:by_attorney(id, attorney), id, deal, occasion)
+  }
 }
 
 proof fn never_through_a_hold(chain: Chain, id: Id, held: Id, deal: Deal, occasion: Occasion) {

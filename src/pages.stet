@@ -58,7 +58,9 @@ pub spec fn is_right(page: Page, deal: Deal) -> Bool {
 spec fn is_right_status(page: Page, deal: Deal, occasion: Occasion) -> Bool {
   match page.status {
     :ready(chain) => is_allowed(chain, page.party, deal, occasion)
-      and every hand in hands(chain) { page.back.has(hand) or is_at_hand(hand, deal, occasion) }
+      and (every hand in hands(chain) { page.back.has(hand) or is_at_hand(hand, deal, occasion) })
+      // Only a block with a sheet back can have an attorney for someone who isn't away.
+      and (is_sound(chain, page.party, deal, occasion) or not page.back.is_empty())
     :held(_) => cannot_sign(page.party, deal, occasion)
   }
 }
