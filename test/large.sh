@@ -68,3 +68,20 @@ sort all.txt | cmp - accounted
 sed 's/"name": "Large"/"name": "Larger"/' deal.json > renamed.json
 expect_status renamed.json half.txt 1 0
 [ "$(grep -c '(another draft)$' status)" = 30000 ]
+
+# The first fifty people go away, and each leaves one of the other fifty as their attorney. Person 50
+# would then give both of one company's signatures, so the search has to find another way.
+awk -F'"' '/^,?"p[0-9]+": / {
+  n = substr($2, 2) + 0
+  if (n < 50) sub(/}$/, ", \"away\": [{\"until\": \"2027-03-05\"}], \"attorney\": \"p" (n + 50) "\"}")
+} 1' deal.json > away.json
+"$PROGRAM" build away.json --out by-attorney > built
+grep -qx '30,000 pages: 30,000 ready, 0 held up.' built
+[ "$(grep -c 'Company 50, as Guarantor: Person 51 and Person 50$' built)" = 300 ]
+[ "$(cat by-attorney/packet-*.html | grep -c 'Sign here.*as attorney-in-fact for')" = 45000 ]
+
+# Once everyone is back, no attorney's block is the preferred one, and they're all kept.
+expect_status away.json none.txt 1 0
+grep '^  ' status > attorneys.txt
+sed 's/"2027-03-01"/"2027-03-06"/' away.json > back.json
+expect_status back.json attorneys.txt 0 300
