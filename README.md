@@ -41,6 +41,22 @@ a mistake in the deal file, the list of returns or the command line, and 3 if th
 written. `status` exits with 0 only if every document is complete, and with 1 until then. A closed
 pipe, as with `| head`, ends it quietly with 141.
 
+## Attorneys
+
+A person may name another as their `attorney`, as in [examples/attorney.json](examples/attorney.json).
+While they're away, the attorney signs their lines, in their place among a company's signers and within
+their scope, limit and term:
+
+    By: ____________________________________
+        Cy Park,
+          as attorney-in-fact for Bo Marsh,
+            acting as President of Quay GP LLC,
+              acting as General Partner of Quay Fund LP
+
+The attorney is that sheet's signer, so it goes in their packet and comes back under their id. An
+attorney who's away can't act, and their own attorney doesn't step in. Nor can an attorney give both of
+two signatures. Other signers are then tried, and if there are none, the page is held up.
+
 ## Pages that come back
 
 Every command takes `--returned FILE`, a list of the signed sheets that are back. Each line has a
@@ -52,7 +68,8 @@ sheet's reference and its signer's id. Blank lines, and anything from `#` on, ar
 
 A page keeps a block that's been signed, even if someone else is preferred now or its signers have
 gone away. Its wording has to be unchanged, today's records have to allow it, and at most one of its
-sheets can be missing, from someone who isn't away. NOTES.md has the exact rule.
+sheets can be missing, from someone who isn't away. An attorney's line stands even once the absent
+person is back, so long as the deal still names that attorney. NOTES.md has the exact rule.
 
 `build` leaves the sheets that are back out of the packets, and ticks them on the checklist. `status`
 counts each document's signed pages, and lists what each person still owes, ready to paste into the
@@ -73,7 +90,7 @@ optional, and an unknown field is refused.
 | Record | Fields |
 |-|-|
 | The deal | `name`, `signing_date`, `kinds` (a list of the kinds of documents), and `people`, `companies`? and `documents`, each by id |
-| A person | `name`, `description`?, `away`? (a list of periods) |
+| A person | `name`, `description`?, `away`? (a list of periods), `attorney`? (another person's id) |
 | A company | `name`, `description`?, `signers` (the preferred one first), `two_signatures`? (a list of rules) |
 | A signer | `signer` (a person's or a company's id), `title`, `may_sign` (a scope), `up_to`? (the largest value), `term`? (a period), `jointly`? (true if they never sign alone) |
 | A two-signature rule | `for` (a scope), `above`? (it only applies to larger values) |
@@ -90,22 +107,27 @@ optional, and an unknown field is refused.
 
 These hold for any deal and any list of returns, on every run that finishes.
 
-- **Ids.** A deal is accepted only if every id in it refers to something, and to one thing only, and
-  no period ends before it begins. Nothing else is refused, apart from what the JSON reader rejects
-  and namesakes. The check for namesakes is never skipped.
+- **Ids.** A deal is accepted only if every id in it refers to something, and to one thing only,
+  every attorney is another person, and no period ends before it begins. Nothing else is refused, apart
+  from what the JSON reader rejects and namesakes. The check for namesakes is never skipped.
 - **Pages.** Each party to a document gets exactly one page, which has all of its roles there and no
   others.
 - **Authority.** On a page that's ready, every link of the chain is one of that company's own records,
   and covers the document's kind or id, its value and the signing date. The chain doesn't loop, and
   ends in people who aren't away, or whose sheets are back.
+- **Attorneys.** A line is signed by the person whom the chain leads to, or by the attorney that the
+  deal names for them. Whatever block attorneys sign, the same records would allow it with the absent
+  people on their own lines. An attorney signs only for someone who's away, unless a sheet of that
+  block is back.
 - **Two signatures.** Wherever the records ask for two, two different signers give them, and nobody
-  gets two lines of one block. The page has one line for each of those people. People are told apart
-  by their ids, and noticing that one was entered twice is only tested.
+  gets two lines of one block, even as an attorney. The page has one line for each of those people.
+  People are told apart by their ids, and noticing that one was entered twice is only tested.
 - **Holds.** A page is held up only if the records give no way at all to sign it with the people who
-  aren't away. At least one reason is found for each hold, and every reason that's found is true.
+  aren't away, attorneys included. At least one reason is found for each hold, and every reason that's
+  found is true.
 - **Wording.** The heading has the party's name, its description and all of its roles. The words under
-  each line are that person's name, and then each title and company of their own chain, in order, up
-  to the party. The footer names the document.
+  each line are that person's name, whom they're attorney for if anyone, and then each title and
+  company of that line's chain, in order, up to the party. The footer names the document.
 - **Returns.** A sheet is back just if the list has its page's reference with its own signer. A block
   is kept only if at least one of its sheets is back and at most one is missing, so with nothing back,
   none is kept. Finding every block that should be kept is only tested.
@@ -128,7 +150,8 @@ complete documents. Printing those and putting them into files is only tested.
   tries every possibility, on small random deals with several documents and every kind of rule.
 - That a block is kept whenever the rule says so, and which of several is. The model lists every block
   that the records allow, on the same deals with random lists of returns.
-- That with nothing back, the answers and references are what they were before returns were tracked.
+- That with nothing back, the answers and references are what they were before returns were tracked,
+  and that with no attorney, they're what they were before there were attorneys.
 - The sentence that states each reason for a hold, and which records a hold names. One test mends each
   absence and each record in turn, and expects the hold to name any that would release the page.
 - The layout of the HTML files and of what the commands print, which packet goes in which file, and
@@ -153,3 +176,6 @@ has ten signers, and 10 if it has fifty. Each layer of companies that can all si
 others multiplies the time by about six: three layers took 46 seconds, and six took a quarter of a
 second for each page. So a single such line can exhaust time and memory on a block with a dozen layers,
 or with many companies that all sign for each other.
+
+An attorney's sheet could be for anyone who names them. If all of a company's signers name the same
+one, 30,000 such references take about 5 seconds with ten signers, and two minutes with fifty.
