@@ -13,9 +13,8 @@ type Reason =
   | party_away(Id)
   | no_signers(company: Id)
   | record(company: Id, Authority, Obstacle)
-  | signed_for(person: Id, attorney: Id)  // The attorney may be needed on another line.
-  // The person is back, but a signed block has this line.
-  | attorney_away(person: Id, attorney: Id)
+  | signed_for(person: Id, attorney: Id)     // The attorney may be needed on another line.
+  | attorney_away(person: Id, attorney: Id)  // A signed block may lack just this line.
 
 // What keeps one of a company's records from being enough.
 type Obstacle =
@@ -96,10 +95,11 @@ fn Reason.line(self, deal: Deal) -> Text {
   match self {
     :party_away(id) => "{deal.name_of(id)} {describe(:away)}{attorney_too(id, deal)}"
     :no_signers(id) => "{deal.name_of(id)} has no recorded signer"
-    :record(
-      id, record, obstacle,
-    ) => "{deal.name_of(record.signer)}, {record.title} of {deal.name_of(id)}, {describe(obstacle)}"
-      + if obstacle is :away { attorney_too(record.signer, deal) } else { "" }
+    :record(id, record, obstacle) => {
+      signer = "{deal.name_of(record.signer)}, {record.title} of {deal.name_of(id)}"
+      ending = if obstacle is :away { attorney_too(record.signer, deal) } else { "" }
+      "{signer}, {describe(obstacle)}{ending}"
+    }
     :signed_for(id, attorney) => "{deal.name_of(id)} {describe(:away)}, "
       + "and their attorney, {deal.name_of(attorney)}, can't give two signatures"
     :attorney_away(id, attorney) =>
