@@ -207,6 +207,9 @@ fn Search.separate(
     best = @separate(first, other, best, edit dead_ends)
   }
 
+  // The prover can do without this, but only by a long search.
+  prove dead_ends.extends_either(old dead_ends, first.barred, second.barred)
+
   // If the first side had to give way after all, the second may have given way for nothing.
   if best is some((left, _)) and left == first.link { return best }
   if @without(first, contested, edit dead_ends) is some(other) {
