@@ -113,26 +113,26 @@ These hold for any deal and any list of returns, on every run that finishes.
 - **Pages.** Each party to a document gets exactly one page, which has all of its roles there and no
   others.
 - **Authority.** On a page that's ready, every link of the chain is one of that company's own records,
-  and covers the document's kind or id, its value and the signing date. The chain doesn't loop, and
-  ends in people who aren't away, or whose sheets are back.
+  and covers the document's kind or id, its value and the signing date. The chain doesn't loop.
+  Each line goes to someone who isn't away, or whose sheet is back.
 - **Attorneys.** A line is signed by the person whom the chain leads to, or by the attorney that the
-  deal names for them. Whatever block attorneys sign, the same records would allow it with the absent
-  people on their own lines. An attorney signs only for someone who's away, unless a sheet of that
-  block is back.
+  deal names for them. An attorney signs only what the absent person could have signed. Until a sheet
+  of the block is back, an attorney is chosen only for someone who's away.
 - **Two signatures.** Wherever the records ask for two, two different signers give them, and nobody
   gets two lines of one block, even as an attorney. The page has one line for each of those people.
   People are told apart by their ids, and noticing that one was entered twice is only tested.
 - **Holds.** A page is held up only if the records give no way at all to sign it with the people who
-  aren't away, attorneys included. At least one reason is found for each hold, and every reason that's
-  found is true.
+  aren't away, attorneys included. Every hold has at least one reason, and what the reasons say of
+  records and absences is true. Whether a reason is what stops the page isn't proved. A hold may say
+  that an attorney "can't give two signatures" when it's someone else who's needed twice.
 - **Wording.** The heading has the party's name, its description and all of its roles. The words under
   each line are that person's name, whom they're attorney for if anyone, and then each title and
   company of that line's chain, in order, up to the party. The footer names the document.
-- **Returns.** A sheet is back just if the list has its page's reference with its own signer. A block
-  is kept only if at least one of its sheets is back and at most one is missing, so with nothing back,
-  none is kept. Finding every block that should be kept is only tested.
-- **Complete documents.** A document is complete just if each party has a block that today's records
-  allow on its page, with a sheet back from every one of that block's signers.
+- **Returns.** A sheet counts as back if the list has its page's reference with its own signer, and not
+  otherwise. A block is kept only if at least one of its sheets is back and at most one is missing.
+  Finding every block that should be kept is only tested.
+- **Complete documents.** A document is complete when none of its pages is held up and every sheet of
+  those pages is back, and not before. Today's records allow each of its blocks.
 - **Packets.** Every sheet of a ready page is either back or in its signer's packet, once, and never
   both. A packet has nothing else. Its sheets are numbered from 1, and on each sheet exactly one line
   is marked "Sign here", which is its signer's.
@@ -140,9 +140,13 @@ These hold for any deal and any list of returns, on every run that finishes.
   The row belongs to that sheet's page, and has its signer and its reference. It's marked as back if
   the sheet is, and otherwise has the sheet's number in its packet.
 
-The proofs begin after the JSON is decoded and the list is split into words. They end at the words of
-a page, the sheets of a packet, the rows of the checklist, the HTML that marks a line and the set of
-complete documents. Printing those and putting them into files is only tested.
+Whether a sheet is back, and so whether a document is complete, rests on its reference. That a
+reference changes with the page's wording is only tested. It doesn't change with the document's value
+or the signing date, so a sheet that was signed before those changed can still count. An attorney's
+sheet can also count for a namesake of the absent person, with the same title and attorney.
+
+Reading the command line, the deal file and the list is only tested. So is printing the pages, packets,
+checklist and status, and putting them into files.
 
 ## What's only tested
 
