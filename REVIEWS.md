@@ -63,3 +63,59 @@ README.md or NOTES.md allows each of these, but they could hurt a user.
 - **One person entered as "Émile Roy" and "Emile Roy" gives both of two signatures,** with no warning.
 - **Seven companies that all sign for each other are enough to exhaust memory.** With three shared
   officers, one stale line passed 6 GB in 6 s, and was stopped. Six companies took 3 s and 1.2 GB.
+
+## 2027-01-09, at db9e03c (a second look at the same code)
+
+The code hasn't changed since the review above, so its four bugs are still open.
+
+### What was tried
+- Names in other alphabets and in capitals, with unusual punctuation and direction marks. Escaped keys,
+  wrong types and terminal escapes in the deal file. Mistyped lists, and ones with no-break spaces.
+- Edits after signing that leave a page's words alone, a party removed, and signers who leave midway.
+- Each spelling of `--out`, the folder's permissions, the longest ids, and a build killed and run again.
+- Speed: corporate directors on each other's boards, scopes that list documents one by one, 30,000
+  signers, and 30,000 holds with a sheet back from someone who's away. With nothing back, none of
+  24,000 random groups of up to nine companies took over half a second.
+- Printing is still unseen, including a block that runs on to a second sheet. There's no browser here,
+  and Stet's screenshots need one.
+
+### Bugs
+1. **A Turkish name and its capitals count as two people, so one person gives both signatures.**
+   - Input: in examples/harbor.json, name `emile` "Ayşe Yılmaz" and `farah` "AYŞE YILMAZ". Run `check`.
+   - Right: exit code 2, as for "Ayşe Kaya" and "AYŞE KAYA". NOTES.md says that names are the same if
+     they differ only in case.
+   - Seen: exit code 0, and the bank's two signatures go to "Ayşe Yılmaz and AYŞE YILMAZ". "Ali Demir"
+     and "ALİ DEMİR" pass too, as do the Greek "Νίκος Παππάς" and "ΝΙΚΟΣ ΠΑΠΠΑΣ".
+2. **A stale block of just four signatures takes minutes in a small deal.** This is like bug 3 above,
+   with a more usual block.
+   - Input: c's signers are t0 and t1. Each of t0 to t3 lists the same twelve directors, and then the
+     other three of those companies. Every company needs two signatures, and c is the only party to ten
+     documents. List the 40 sheets that `status` awaits, change the titles, and run it with that list.
+   - Right: 40 lines of "another draft", in seconds. It takes 0.01 s with nothing back. README.md warns
+     of "many companies that all sign for each other", and here there are four.
+   - Seen: the right answer after 143 s. One page also passed 15 s, and was stopped, with no loop at
+     all: six companies in a row, each needing two signatures and listing the next and then the same
+     seven directors.
+
+### For the owner to decide
+- **A value of `900.000` is read as nine hundred,** though much of Europe writes 900,000 that way, and
+  README.md allows only two decimal places. `900.001` is refused. Give the loan in
+  examples/attorney.json that value, and Cy signs it for Bo, whose limit is 500,000. No output shows a
+  value, so nobody would notice.
+- **Correcting the deal's name voids every signed sheet.** With all nine of Harbor's sheets back, change
+  "Project Harbor" to "Project Harbour". `show` prints the same words apart from the references, but
+  all nine are "another draft" and are asked for again. A test expects this, but neither README.md nor
+  NOTES.md mentions it. Changing a person's id does the same to their pages.
+- **Someone who signs first and then leaves can hold up a page of three lines.** Ann, Bo and Cy all have
+  to sign. Ann's sheet is back, she goes away, and the other two are still here. Two sheets are
+  missing, so the page is held up because "Ann ... is away", and Bo and Cy are no longer chased or
+  given it. The hold doesn't say that either one's sheet would release it.
+- **Scopes that list documents by id take a lot of memory in the largest deals.** Take test/large.sh's
+  deal, and list all 300 ids in each `may_sign`. `check` gives the same answer in 4.2 GB, up from
+  0.12 GB. With half of the sheets back and the signers reversed, `status` passed 8 GB, and was
+  stopped. With 30 documents it takes 0.1 GB.
+- **An empty `--out` folder loses its group.** One that was shared with a team (group staff, mode 2770)
+  came back with the builder's own group and mode 750, which shuts the team out. A private one stays
+  private.
+- **A name that's pasted with an invisible direction mark, such as U+200E, is refused** as "must be one
+  line of text, and not blank". It looks like one line, and nothing says which character to remove.
