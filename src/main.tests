@@ -645,3 +645,48 @@ test "a hold says when the attorney is away too" with scenarios {
     }
   })
 }
+
+test "a value of 900.000 is refused, and not read as nine hundred" with scenarios {
+  with_quay(attorney.replace("900000", "900.000"), "", () => {
+    expect run_command("check deal.json") == CommandResult {
+      exit_code: 2,
+      stderr: "packets: deal.json: line 31: documents.loan.value: "
+        + "must have at most 2 digits after the point\n",
+    }
+  })
+}
+
+test "a threshold of 5.000 is refused in quotes too" with scenarios {
+  with_quay(harbor.replace("5000000}", `"5.000"}`), "", () => {
+    refused = run_command("check deal.json")
+    expect refused.exit_code == 2 and refused.stdout == ""
+    expect refused.stderr.contains("companies.bank.two_signatures[0].above: must have at most 2")
+  })
+}
+
+test "amounts with two digits after the point are read to the cent" with scenarios {
+  deal = attorney
+    .replace("900000", "900.00")
+    .replace(`"up_to": 500000`, `"up_to": 500000.00`)
+    .replace(`"value": 500000`, `"value": 500000.10`)
+  with_quay(deal, "", () => {
+    expect run_command("check deal.json") == CommandResult {
+      stdout: """
+        Project Quay, to be signed on 2027-03-01
+
+        Loan Agreement
+          Quay Fund LP, as Borrower: Cy Park
+
+        Promissory Note
+          Quay Fund LP, as Maker: Ann Lee
+
+        Advisory Agreement
+          Quay Fund LP, as Client: Cy Park
+          Dana Ruiz, as Adviser: Cy Park
+
+        4 pages: 4 ready, 0 held up.
+
+        """,
+    }
+  })
+}
