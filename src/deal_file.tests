@@ -61,6 +61,38 @@ test "a value that makes no sense is refused" {
   expect mistakes_after("2027-04-09", "2027-03-31") == "people.ann.away[0]: ends before it begins"
 }
 
+// Each amount's place in the small deal, its text there, and what goes before a new one.
+const amount_fields: List<(Text, Text, Text)> = [
+  ("line 12: companies.elm.signers[0].up_to", "500.25", ""),
+  ("line 13: companies.elm.two_signatures[0].above", "100", ""),
+  ("line 17: documents.note.value", `"Note"`, `"Note", "value": `),
+]
+
+test "any amount is read to the cent, or refused for over two digits after the point" (seed: u64) {
+  var rng = random.new(seed), digits = ""
+  for _ in 0..rng.below(7) {
+    digits.add_int(if rng.below(2) == 0 { 0 } else { rng.below(10) })
+  }
+
+  whole = rng.below(1000)
+  number = if digits.is_empty() { "{whole}" } else { "{whole}.{digits}" }
+  quoted = json.quote(number)
+  for written in [number, "{number}e0", quoted, quoted.replace(".", `\u002e`)] {
+    for at, (place, before, lead) in amount_fields {
+      if digits.size > 2 {
+        expect mistakes_after(before, lead + written)
+          == "{place}: must have at most 2 digits after the point"
+        continue
+      }
+
+      deal = parse(small_deal.replace(before, lead + written))
+      elm = deal.companies["elm"]
+      amounts = [elm.signers[0].up_to, elm.two_signatures[0].above, deal.documents["note"].value]
+      expect amounts[at]?.units == "{whole}{digits.pad_end(2, '0')}".to_int()
+    }
+  }
+}
+
 test "a name or a role that shows nothing is blank" {
   invisible = each(`\u200b`, `\ufeff`, `\u00ad \u2060`, `\u3164`)
   expect mistakes_after("Bob Ray", invisible)
