@@ -27,6 +27,7 @@
 11. With nothing back, every answer and reference is as it was before returns were tracked.
 12. An attorney never signs beyond the recorded authority of the person they act for.
 13. A deal that names no attorney gets the same answers and references as before there were attorneys.
+14. Nobody signs beyond their authority because an amount was misread.
 
 ## Other rules
 - If a company's first signer loops or leads to nobody, its next recorded signer is tried. The page is

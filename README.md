@@ -99,7 +99,8 @@ optional, and an unknown field is refused.
 - Ids and kinds are made of lower-case letters, digits, `-` and `_`.
 - A scope is a list of kinds and document ids, or `["everything"]`.
 - A period has `from`? and `until`?, and includes both days. `{}` means always.
-- Amounts are all in one currency, with up to two decimal places.
+- Amounts are all in one currency, with up to two digits after the point. More are refused, even zeros,
+  since `900.000` may mean 900,000.
 - People or companies with the same name each need a different `description`, so that nobody is
   entered twice by mistake.
 

@@ -1,4 +1,5 @@
 // A deal as the legal team records it. These types are also the format of the deal file.
+import format
 import json { Json }
 import time
 import unicode
@@ -66,6 +67,33 @@ pub data Party { party: Id, roles: Roles }
 
 pub Deal is Json
 pub TwoSignatureRule is Json { scope as "for" }
+
+// The usual reader takes 900.000 for nine hundred, though much of Europe writes 900,000 that way.
+pub Amount is Json {
+  fn put_to(self, edit out: json.Out, _: format.Levels) { out.put_units(@units, 2) }
+
+  fn get_from<I: format.Reader of json.In>(edit input: I, _: format.Levels) -> Amount? {
+    written = try input.own(reader => {
+      var ahead = copy reader
+      json.get<json.RawJson>(edit ahead)
+    })
+
+    if digits_after_point(written.text()) > 2 {
+      _ = try input.skip()  // A complaint is about what was read last.
+      return input.read_or_unfit(none, "must have at most 2 digits after the point")
+    }
+
+    cents = try input.units(2)
+    input.read_or_unfit(if cents >= 0 { Amount.units(cents) } else { none }, "can't be negative")
+  }
+}
+
+// `written` is a JSON value, which may be in quotes.
+fn digits_after_point(written: Str) -> Size {
+  number = json.unquote(written) else written
+  fraction = number.cut('.').1 else return 0
+  fraction.bytes.find_where(byte => not byte.is_digit()) else fraction.size
+}
 
 pub spec fn is_known(id: Id, deal: Deal) -> Bool { deal.people.has(id) or deal.companies.has(id) }
 
