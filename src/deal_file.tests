@@ -187,6 +187,31 @@ test "a name that's pasted from a contract is the same as one that's typed" {
   expect mistakes_for_names("Ann Lee-Ray", "Ann Lee\u{2011}Ray") == same_name
 }
 
+test "a name is the same in capitals, and without its accents" {
+  (first, second) = each(
+    ("Ayşe Yılmaz", "AYŞE YILMAZ"),
+    ("Ali Demir", "ALİ DEMİR"),
+    ("Νίκος Παππάς", "ΝΙΚΟΣ ΠΑΠΠΑΣ"),
+    ("Émile Roy", "Emile Roy"),
+  )
+
+  expect mistakes_for_names(first, second) == same_name
+  expect parse(small_deal.replace("Ann Lee", first).replace("Elm LLC", second)) fails Mistakes {
+    lines: [same_name.replace("people.bob", "companies.elm")],
+  }
+
+  described = small_deal
+    .replace("Ann Lee", `Lee", "description": "heir of ` + first)
+    .replace("Bob Ray", `Lee", "description": "heir of ` + second)
+  expect parse(described) fails Mistakes { lines: [same_name] }
+}
+
+test "other spellings still make two people" {
+  (first, second) =
+    each(("Søren", "Soren"), ("Łukasz", "Lukasz"), ("कमल", "कमाल"), ("かき", "かぎ"))
+  expect mistakes_for_names(first, second) == ""
+}
+
 // What a word processor, a PDF or another keyboard may put in place of a character.
 table lookalikes(char: Char) -> List<Text> {
   '\'' => ["\u{2018}", "\u{2019}", "\u{2bb}", "\u{2bc}", "\u{2032}", "\u{b4}", "`", "\u{ff07}"]

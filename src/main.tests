@@ -690,3 +690,24 @@ test "amounts with two digits after the point are read to the cent" with scenari
     }
   })
 }
+
+test "a director who's entered again in capitals can't give both signatures" with scenarios {
+  (first, second) = each(("Ayşe Yılmaz", "AYŞE YILMAZ"), ("Νίκος Παππάς", "ΝΙΚΟΣ ΠΑΠΠΑΣ"))
+  with_quay(harbor.replace("Émile Roux", first).replace("Farah Khan", second), "", () => {
+    expect run_command("check deal.json") == CommandResult {
+      exit_code: 2,
+      stderr: "packets: deal.json: people.emile, people.farah: these have the same name, "
+        + "so merge them or give each its own description\n",
+    }
+  })
+}
+
+test "namesakes with their own descriptions are printed as they were typed" with scenarios {
+  deal = harbor
+    .replace("Émile Roux", `Émile Roy", "description": "of Lyon`)
+    .replace("Farah Khan", `Emile Roy", "description": "of Leeds`)
+  with_quay(deal, "", () => {
+    checked = run_command("check deal.json")
+    expect checked.exit_code == 0 and checked.stdout.contains("Agent: Émile Roy and Emile Roy\n")
+  })
+}
