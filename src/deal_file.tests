@@ -212,6 +212,30 @@ test "other spellings still make two people" {
   expect mistakes_for_names(first, second) == ""
 }
 
+test "in every alphabet, neither a letter's case nor its accents make another name" {
+  var accents = "", alike: List<(Text, Text)> = [("i", "I"), ("i", "İ"), ("i", "ı"), ("İ", "ı")]
+  for code in u32(0x300)..=0x36f { accents.push_char(Char.of(code) else panic("it's a mark")) }
+  for accent in accents.chars { alike.push(("{accent}", "")) }
+
+  // No letter past these has a case or an accent.
+  for code in u32(0)..0x20000 {
+    char = Char.of(code) else continue
+    if not unicode.is_letter(char) { continue }
+    letter = "{char}"
+    var bare = ""
+    for part in unicode.nfd(letter).chars {
+      if not accents.contains("{part}") { bare.push_char(part) }
+    }
+
+    for other in [unicode.nfc(bare), unicode.upper(letter), unicode.lower(letter)] {
+      if other != letter { alike.push((letter, other)) }
+    }
+  }
+
+  missed = alike.filter(((one, other)) => mistakes_for_names("A{one}z", "A{other}z") != same_name)
+  expect missed.first() is none
+}
+
 // What a word processor, a PDF or another keyboard may put in place of a character.
 table lookalikes(char: Char) -> List<Text> {
   '\'' => ["\u{2018}", "\u{2019}", "\u{2bb}", "\u{2bc}", "\u{2032}", "\u{b4}", "`", "\u{ff07}"]
