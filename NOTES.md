@@ -44,9 +44,10 @@
   whole run.
 - A block that doesn't fit on one sheet runs on to the next, and only the last has the footer and the
   reference. By the style's measures, that takes about four lines with long chains.
-- Names count as the same if they differ only in case, spaces, commas, periods, invisible characters,
-  the style of their quotes, apostrophes or dashes, or forms such as wide letters. So do descriptions.
-  Other differences make two people, even "Émile" and "Emile", or a Latin and a Cyrillic A.
+- Names count as the same if they differ only in case, accents (U+0300 to U+036F, alone or within a
+  letter), spaces, commas, periods, invisible characters, the style of their quotes, apostrophes or
+  dashes, or forms such as wide letters. So do descriptions. Other differences make two people, even a
+  Latin and a Cyrillic A. A Greek ᾳ matches both α and its capitals, ΑΙ.
 - A name, title, role or description is one line of text, with no control characters. It can't be
   only spaces and invisible characters.
 - Two signers are paired as soon as the list allows: the first and second, then the first and third,

@@ -102,7 +102,9 @@ optional, and an unknown field is refused.
 - Amounts are all in one currency, with up to two digits after the point. More are refused, even zeros,
   since `900.000` may mean 900,000.
 - People or companies with the same name each need a different `description`, so that nobody is
-  entered twice by mistake.
+  entered twice by mistake. Case and accents don't count, in names or in descriptions, and I, i, İ and ı
+  are one letter. So "Émile Roy" and "EMILE ROY" are namesakes. Other spellings, such as "Søren" and
+  "Soren", still make two people. Everything is printed as it was typed.
 
 ## What's proved
 
