@@ -711,3 +711,22 @@ test "namesakes with their own descriptions are printed as they were typed" with
     expect checked.exit_code == 0 and checked.stdout.contains("Agent: Émile Roy and Emile Roy\n")
   })
 }
+
+test "the checklist doesn't disown sheets that were signed before an absence ended" with scenarios {
+  with_tool(() => {
+    awaited = run_command("status harbor.json").stdout
+    signed = awaited.lines().filter(line => line.contains("/holdings/"))
+    write_file("back.txt", signed.join("\n"))
+    write_file("later.json", harbor.replace("2027-03-05", "2027-02-21"))
+    expect run_command("build later.json --out closing").exit_code == 0
+
+    checklist = read_file("closing/checklist.html") else panic("it was built")
+    expect signed.size == 3 and not signed.any(line => checklist.contains(line.trim().cut(' ').0))
+    expect not run_command("status later.json --returned back.txt").stdout.contains("Not counted")
+    expect not checklist.contains("another draft")
+    expect checklist.contains(
+      "A page whose reference isn't here may still be good: add it to the list of returns, "
+        + "and run status to see whether it counts."
+    )
+  })
+}
