@@ -158,8 +158,14 @@ test "the checklist reads as the model says" (seed: u64) {
 
   sections = files_for(deal, as_returns(back))["checklist.html"].split_text("<h2>").list()
   held = expected.count(page => page.lines.is_empty())
-  expect between(sections[0], "<p>", "</p>")[0]
-    == "Project Elm, to be signed on 2027-03-15. 30 pages: {30 - held} ready, {held} held up."
+
+  // A checklist knows nothing of sheets that aren't listed yet, so it can't pass judgment on them.
+  expect between(sections[0], "<p>", "</p>").map(paragraph => paragraph.replace("\n", " ")) == [
+    "Project Elm, to be signed on 2027-03-15. 30 pages: {30 - held} ready, {held} held up.",
+    "As each page comes back, find its reference below and attach it to that document. A page "
+      + "whose reference isn't here may still be good: add it to the list of returns, and run "
+      + "status to see whether it counts. A document is complete when all of its rows are ticked.",
+  ]
   expect table_rows(sections[1]) == sent.map((id, count) => {
     signer = name_and_description(id, deal).join(", ")
     List<Text>() + [signer, "packet-{id}.html", "{count}", "☐", "☐"]
