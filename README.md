@@ -34,7 +34,8 @@ link, and the folder above it has to exist.
 
 A page with two signers is in both packets, to be signed in counterparts. A page that's held up is in
 no packet, and the checklist says which records are in the way. A page's reference changes with its
-wording, so a page that was worded differently in an earlier draft won't match the checklist.
+wording, so a page that was worded differently in an earlier draft won't match the checklist. Nor
+will a good sheet from a signer who's no longer preferred, until it's in the list of returns.
 
 The exit code is 0 if all pages are ready, 1 if any is held up (the others are still written), 2 for
 a mistake in the deal file, the list of returns or the command line, and 3 if the output couldn't be

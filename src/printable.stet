@@ -174,9 +174,9 @@ fn checklist_file(deal: Deal, pages: [Page], packets: Packets) -> Text {
       <section>
       <h1>Closing checklist</h1>
       <p>{deal.name}, to be signed on {deal.signing_date.text()}. {plain_text.tally(pages)}</p>
-      <p>As each page comes back, find its reference below and attach it to that document. A page
-      whose reference isn't here is from another draft. A document is complete when all of its rows
-      are ticked.</p>
+      <p>As each page comes back, find its reference below and attach it to that document.
+      A page whose reference isn't here may still be good: add it to the list of returns, and run status to see whether it counts.
+      A document is complete when all of its rows are ticked.</p>
       <h2>Packets</h2>
       <table>
       <thead><tr><th>Signer</th><th>File</th><th>Pages</th><th>Sent</th><th>Returned</th></tr></thead>
