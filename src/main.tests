@@ -730,3 +730,42 @@ test "the checklist doesn't disown sheets that were signed before an absence end
     )
   })
 }
+
+test "a second list of returns is refused, and doesn't replace the first" with scenarios {
+  with_quay(attorney, "", () => {
+    write_file("monday.txt", "loan/fund/9c1dbfd5 ann\nnote/fund/94f6128f cy\n")
+    write_file("tuesday.txt", "advice/fund/c1942cad cy\nadvice/dana/7bb86543 cy\n")
+    refused = run_command("status deal.json --returned monday.txt --returned tuesday.txt")
+    expect refused.exit_code == 2 and refused.stdout == "" and refused.stderr.contains("--returned")
+  })
+}
+
+test "a repeated option is refused, however it's spelled or placed" with scenarios {
+  with_tool(() => {
+    write_file("one.txt", "")
+    write_file("two.txt", "")
+    var cases = List<(Text, Text)>()
+    for first in ["--returned one.txt", "--returned=one.txt"] {
+      for second in ["--returned two.txt", "--returned=two.txt", first] {
+        for command in ["check", "show", "status", "build --out one"] {
+          cases.push(("--returned", "{first} {second} {command} harbor.json"))
+          cases.push(("--returned", "{first} {command} harbor.json {second}"))
+          cases.push(("--returned", "{command} {first} harbor.json {second}"))
+        }
+      }
+    }
+
+    for first in ["--out one", "--out=one", "-o one", "-oone"] {
+      for second in ["--out two", "--out=two", "-o two", "-otwo", first] {
+        cases.push(("--out", "build {first} harbor.json {second}"))
+      }
+    }
+
+    for (option, command) in cases {
+      refused = run_command(command)
+      expect refused.exit_code == 2 and refused.stdout == ""
+      expect refused.stderr.contains("{option} was given twice")
+      expect read_file("one/checklist.html") is none and read_file("two/checklist.html") is none
+    }
+  })
+}
