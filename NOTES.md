@@ -28,6 +28,7 @@
 12. An attorney never signs beyond the recorded authority of the person they act for.
 13. A deal that names no attorney gets the same answers and references as before there were attorneys.
 14. Nobody signs beyond their authority because an amount was misread.
+15. Every sheet that's listed is counted, or reported by `status`, or else the run is refused.
 
 ## Other rules
 - If a company's first signer loops or leads to nobody, its next recorded signer is tried. The page is

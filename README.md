@@ -61,7 +61,8 @@ two signatures. Other signers are then tried, and if there are none, the page is
 ## Pages that come back
 
 Every command takes `--returned FILE`, a list of the signed sheets that are back. Each line has a
-sheet's reference and its signer's id. Blank lines, and anything from `#` on, are ignored.
+sheet's reference and its signer's id. Blank lines, and anything from `#` on, are ignored. All the
+sheets go in one list: a second `--returned` is refused, as is a second `--out`.
 
     # Monday's post
     consulting/holdings/16eabb9c chidi

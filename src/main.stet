@@ -141,7 +141,7 @@ fn report(failure: Failure) -> u8 {
 }
 
 fn main() -> u8 {
-  options = cli.read<Options>("packets") catch e { return cli.report(e) }
+  options = cli.read<Options>("packets", reject_repeats: true) catch e { return cli.report(e) }
   is_unfinished = run(options) catch failure { return report(failure) }
   if is_unfinished { unfinished_code } else { 0 }
 }
