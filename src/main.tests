@@ -769,3 +769,13 @@ test "a repeated option is refused, however it's spelled or placed" with scenari
     }
   })
 }
+
+test "a list whose lines end in a bare CR isn't taken for one long comment" with scenarios {
+  with_quay(attorney, "# Monday\rloan/fund/9c1dbfd5 ann\r", () => {
+    expect run_command("status deal.json --returned back.txt") == CommandResult {
+      exit_code: 2,
+      stderr: "packets: back.txt: line 1: a comment runs on into the next line, "
+        + "so end each line with LF or CR LF\n",
+    }
+  })
+}
