@@ -92,5 +92,7 @@
 - A line of the list counts only if it has the reference of its page's block, and one of that block's
   signers. `status` lists every other line, repeats included.
 - A list of returns that isn't UTF-8 is unreadable. A byte-order mark at its start is ignored.
+- A list's lines end in LF or CR LF. It's refused if a comment runs on past another kind of line break,
+  such as a bare CR, into what could be a sheet.
 - `status` writes its counts as `check` does, as in 1,000, but not its line numbers. It shows a control
   character from the list as U+FFFD.

@@ -50,9 +50,13 @@ fn read_returns(returned: cli.File?) -> Returns {
   file = returned else return Returns.new()
   text = io.read_text(file.path()) catch e { fail Failure.bad_input([e.unquoted()]) }
   returns.parse(text) catch e {
-    fail Failure.bad_input([
-      "{file.text()}: line {e.number}: expected a reference and a signer's id",
-    ])
+    (number, problem): (Size, Str) = match e {
+      returns.BadLine(line) => (line.number, "expected a reference and a signer's id")
+      returns.RunOnComment(line) =>
+        (line.number, "a comment runs on into the next line, so end each line with LF or CR LF")
+    }
+
+    fail Failure.bad_input(["{file.text()}: line {number}: {problem}"])
   }
 }
 

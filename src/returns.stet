@@ -17,6 +17,7 @@ pub type Returns {
   claim if @lines.is_empty() { @references.is_empty() }
 
 pub data BadLine { number: Size }
+pub data RunOnComment { number: Size }
 
 pub spec fn is_listed(lines: [Line], reference: Str, signer: Str) -> Bool {
   any line in lines { line.reference == reference and line.signer == signer }
@@ -32,7 +33,9 @@ pub fn Returns.new() -> Returns {
 pub fn parse(text: Str) -> Returns {
   var returned = Returns.new()
   for index, line in text.lines() {
-    match line.cut('#').0.words().list() {
+    (sheet, comment) = line.cut('#')
+    if comment is some(words) and hides_a_line(words) { fail RunOnComment { number: index + 1 } }
+    match sheet.words().list() {
       [] => {}
       [reference, signer] => returned.add(Line { number: index + 1, reference, signer })
       else => fail BadLine { number: index + 1 }
@@ -40,6 +43,20 @@ pub fn parse(text: Str) -> Returns {
   }
 
   returned
+}
+
+// An editor may break a line at more than LF, and then show a sheet that's really in this comment.
+fn hides_a_line(comment: Str) -> Bool {
+  var is_new_line = false
+  for char in comment.chars {
+    match char {
+      '\r' | '\u{b}' | '\u{c}' | '\u{85}' | '\u{2028}' | '\u{2029}' => is_new_line = true
+      '#' => is_new_line = false
+      else => if is_new_line and not char.is_space() { return true }
+    }
+  }
+
+  false
 }
 
 fn Returns.add(edit self, take line: Line) {
