@@ -1,0 +1,64 @@
+#!/bin/sh
+# Changes the titles of documents whose sheets are back, where a reference could stand for a great
+# many blocks. Each run has to end within ten seconds.
+set -eu
+
+# Writes a deal with this title, number of documents and pattern for the companies that need two
+# signatures. Each line of the input is a company and its signers, and the first is the only party.
+# An id that begins with p is a person's.
+deal() {
+  awk -v title="$1" -v documents="$2" -v needs_two="$3" '
+  NR == 1 { party = $1 }
+  {
+    signers = ""
+    for (n = 2; n <= NF; n++) {
+      signers = signers (n > 2 ? "," : "") "{\"signer\": \"" $n "\", \"title\": \"Director\", \"may_sign\": [\"everything\"]}"
+      if ($n ~ /^p/ && !seen[$n]++) people = people (people ? "," : "") "\"" $n "\": {\"name\": \"Person " $n "\"}"
+    }
+    rules = $1 ~ needs_two ? "{\"for\": [\"everything\"]}" : ""
+    companies = companies (NR > 1 ? "," : "") "\"" $1 "\": {\"name\": \"Company " $1 "\", \"two_signatures\": [" rules "], \"signers\": [" signers "]}"
+  }
+  END {
+    print "{\"name\": \"Stale\", \"signing_date\": \"2027-03-01\", \"kinds\": [\"loan\"],"
+    print "\"people\": {" people "}, \"companies\": {" companies "}, \"documents\": {"
+    for (d = 0; d < documents; d++) {
+      print (d ? "," : "") "\"d" d "\": {\"title\": \"" title " " d "\", \"kind\": \"loan\", \"parties\": [{\"party\": \"" party "\", \"roles\": [\"Borrower\"]}]}"
+    }
+    print "}}"
+  }' companies
+}
+
+# Lists the sheets that are awaited, changes the titles, and expects this many lines to be left
+# uncounted for this reason. The other arguments are as for `deal`.
+expect_stale() {
+  deal Loan "$1" "$2" > before.json
+  deal "Amended Loan" "$1" "$2" > after.json
+  "$PROGRAM" status before.json | grep '^  ' | head -n "$3" > back.txt
+  code=0
+  timeout 10 "$PROGRAM" status after.json --returned back.txt > status || code=$?
+  [ "$code" = 1 ] && [ "$(grep -c "($4)\$" status)" = "$3" ] || {
+    echo "expected $3 lines of '$4', but it exited with $code: $(cat companies status)"
+    exit 1
+  }
+}
+
+directors() { seq -f 'p%g' -s ' ' "$1"; }
+
+# Lists companies t1 to tN, which each have these directors, and then each other.
+boards() {
+  for company in $(seq -f 't%g' "$1"); do
+    echo "$company $(directors "$2") $(seq -f 't%g' "$1" | grep -vx "$company" | tr '\n' ' ')"
+  done
+}
+
+{
+  printf 'c1 c2 c3\nc2 c4 c5\nc3 c6 c7\n'
+  for company in c4 c5 c6 c7; do echo "$company $(directors 9)"; done
+} > companies
+expect_stale 1 . 8 'too many ways to check'
+
+{ echo 'c t1 t2'; boards 4 12; } > companies
+expect_stale 10 . 40 'too many ways to check'
+
+boards 7 3 > companies
+expect_stale 1 none 1 'too many ways to check'
