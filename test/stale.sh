@@ -36,7 +36,7 @@ expect_stale() {
   "$PROGRAM" status before.json | grep '^  ' | head -n "$3" > back.txt
   code=0
   timeout 10 "$PROGRAM" status after.json --returned back.txt > status || code=$?
-  [ "$code" = 1 ] && [ "$(grep -c "($4)\$" status)" = "$3" ] || {
+  [ "$code" = 1 ] && [ "$(grep -c "(\($4\))\$" status)" = "$3" ] || {
     echo "expected $3 lines of '$4', but it exited with $code: $(cat companies status)"
     exit 1
   }
@@ -62,3 +62,25 @@ expect_stale 10 . 40 'too many ways to check'
 
 boards 7 3 > companies
 expect_stale 1 none 1 'too many ways to check'
+
+# Draws a group of up to eight companies, which share up to twelve directors and may sign for each
+# other. It has its own generator, so that every awk draws the same groups.
+group() {
+  awk -v state="$1" 'function below(n) { state = state * 16807 % 2147483647; return int(state / 64) % n }
+  BEGIN {
+    companies = 2 + below(7)
+    directors = 8 + below(5)
+    for (c = 1; c <= companies; c++) {
+      line = "t" c
+      for (other = 1; other <= companies; other++) if (other > c && below(3)) line = line " t" other
+      for (p = 1; p <= directors; p++) if (below(4)) line = line " p" p
+      for (other = 1; other < c; other++) if (!below(3)) line = line " t" other
+      print line
+    }
+  }'
+}
+
+for seed in $(seq 20); do
+  group "$seed" > companies
+  expect_stale 1 "t[1-$((seed % 3 + 1))]" 2 'another draft\|too many ways to check'
+done
