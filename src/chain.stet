@@ -2,11 +2,12 @@
 import ./authority { Occasion, is_authorized, is_enough_alone, is_present }
 import ./deal { Authority, Company, Deal, Id }
 
+// Links are shared, since the search for a kept block puts each one in many chains.
 pub type Chain =
   | person(Id)
   | by_attorney(person: Id, attorney: Id)
-  | alone(company: Id, Link)
-  | jointly(company: Id, first: Link, second: Link)
+  | alone(company: Id, Frozen<Link>)
+  | jointly(company: Id, first: Frozen<Link>, second: Frozen<Link>)
 
 // One of a company's records, and the way that its signer signs in turn.
 pub data Link { authority: Authority, chain: Chain }
@@ -147,11 +148,12 @@ pub proof fn each_line_has_its_own_person(chain: Chain, id: Id, deal: Deal, occa
 pub spec fn in_person(chain: Chain) -> Chain {
   match chain {
     :person(person) | :by_attorney(person, _) => :person(person)
-    :alone(company, link) => :alone(company, Link { ..link, chain: in_person(link.chain) })
+    :alone(company, link) =>
+      :alone(company, Frozen.of(Link { ..link.value, chain: in_person(link.chain) }))
     :jointly(company, first, second) => :jointly(
       company,
-      Link { ..first, chain: in_person(first.chain) },
-      Link { ..second, chain: in_person(second.chain) },
+      Frozen.of(Link { ..first.value, chain: in_person(first.chain) }),
+      Frozen.of(Link { ..second.value, chain: in_person(second.chain) }),
     )
   }
 }

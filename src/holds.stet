@@ -295,7 +295,7 @@ fn find_obstacle(
 
   if is_stuck {
     proof never_through_a_hold(chain, signer, id, deal, occasion)
-    prove not is_sound(:alone(id, Link { authority, chain }), id, deal, occasion)
+    prove not is_sound(:alone(id, Frozen.of(Link { authority, chain })), id, deal, occasion)
     return :needs_second
   }
 

@@ -146,14 +146,14 @@ fn Recall.chains(self, id: Id, path: [Id], edit dead_ends: Set<Id>) -> List<Chai
   company = @deal.companies[id]
   known_dead_ends = dead_ends.size
   below = path + [id]
-  var links = List<Link>()
+  var links = List<Frozen<Link>>()
   for authority in @usable_records(id, company) {
     invariant if @cure is none {
       every link in links { @allows_link(link, id, path) }
     }
 
     for chain in take @chains(authority.signer, below, edit dead_ends) {
-      links.push(Link { authority, chain })
+      links.push(Frozen.of(Link { authority, chain }))
     }
   }
 
@@ -185,7 +185,7 @@ fn Recall.can_sign(self, id: Id) -> Bool {
 
 // Pairs the links in both orders, even where one would do. One side has to have all its sheets
 // back.
-fn Recall.pairs(self, id: Id, links: [Link]) -> List<Chain> {
+fn Recall.pairs(self, id: Id, links: [Frozen<Link>]) -> List<Chain> {
   claim every pair in result {
     pair is :jointly(company, first, second)
       and company == id

@@ -149,10 +149,10 @@ test "a line that was signed in person stands, but an attorney can't supply its 
 
 test "no list can make a person and their own attorney count as two signers" {
   deal = deal_with_attorney([("a", two_of(["xan", "b"])), ("b", run_by(["xan"]))])
-  in_person = Link { authority: director("xan"), chain: :person("xan") }
-  by_cy = Link { authority: director("xan"), chain: :by_attorney("xan", "cy") }
-  block: Chain =
-    :jointly("a", in_person, Link { authority: director("b"), chain: :alone("b", by_cy) })
+  in_person = Frozen.of(Link { authority: director("xan"), chain: :person("xan") })
+  by_cy = Frozen.of(Link { authority: director("xan"), chain: :by_attorney("xan", "cy") })
+  through_b = Frozen.of(Link { authority: director("b"), chain: :alone("b", by_cy) })
+  block: Chain = :jointly("a", in_person, through_b)
   reference = Model { deal, document: "note" }.page("a", block).reference
   expect signers_in(deal, "{reference} xan\n{reference} cy") == "held"
 }

@@ -67,7 +67,8 @@ pub fn Model.ways(self, id: Id, above: [Id] = []) -> List<Way> {
   for later, record in records {
     if not @needs_two(company, record) {
       for way in options[later] {
-        keep_if_new(edit ways, :alone(id, Link { authority: record, chain: way.chain }), way.people)
+        link = Frozen.of(Link { authority: record, chain: way.chain })
+        keep_if_new(edit ways, :alone(id, link), way.people)
       }
     }
 
@@ -76,8 +77,8 @@ pub fn Model.ways(self, id: Id, above: [Id] = []) -> List<Way> {
       for left in options[earlier] {
         for right in options[later] {
           if left.people.any(person => right.people.has(person)) { continue }
-          first = Link { authority: records[earlier], chain: left.chain }
-          second = Link { authority: record, chain: right.chain }
+          first = Frozen.of(Link { authority: records[earlier], chain: left.chain })
+          second = Frozen.of(Link { authority: record, chain: right.chain })
           keep_if_new(edit ways, :jointly(id, first, second), (left.people + right.people).sorted())
         }
       }
@@ -112,14 +113,14 @@ fn Model.blocks(self, id: Id, above: [Id] = []) -> List<Block> {
   var blocks = List<Block>()
   for at, record in records {
     for left in options[at] {
-      first = Link { authority: record, chain: left.chain }
+      first = Frozen.of(Link { authority: record, chain: left.chain })
       if not @needs_two(company, record) { blocks.push(Block { ..left, chain: :alone(id, first) }) }
 
       for other_at, other in records {
         if other.signer == record.signer { continue }
         for right in options[other_at] {
           if left.named.any(person => right.named.has(person)) { continue }
-          second = Link { authority: other, chain: right.chain }
+          second = Frozen.of(Link { authority: other, chain: right.chain })
           blocks.push(Block {
             chain: :jointly(id, first, second),
             people: left.people + right.people,

@@ -264,8 +264,8 @@ fn draw_chain(deal: Deal, id: Id, depth: Int, edit rng: random.Rng) -> Chain? {
   }
 
   match links {
-    [only] => :alone(id, only)
-    [first, second] => :jointly(id, first, second)
+    [only] => :alone(id, Frozen.of(only))
+    [first, second] => :jointly(id, Frozen.of(first), Frozen.of(second))
     else => none
   }
 }

@@ -137,7 +137,9 @@ fn Search.choose_signers(
     if refusal(authority, @occasion) is not none { continue }
     chain = @sign(authority.signer, barred, edit dead_ends) else continue
     link = Link { authority, chain }
-    if not needs_second_signature(company, authority, @occasion) { return :alone(id, link) }
+    if not needs_second_signature(company, authority, @occasion) {
+      return :alone(id, Frozen.of(link))
+    }
 
     latest = Candidate { link, barred }
     for tried, earlier in waiting {
@@ -148,7 +150,7 @@ fn Search.choose_signers(
 
       if earlier.link.authority.signer == authority.signer { continue }
       (first, second) = @separate(earlier, latest, none, edit dead_ends) else continue
-      return :jointly(id, first, second)
+      return :jointly(id, Frozen.of(first), Frozen.of(second))
     }
 
     waiting.push(latest)
