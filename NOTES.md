@@ -1,12 +1,10 @@
 # Notes
 
 ## Open questions
-- **May an attorney give both of two signatures, one as attorney and one as themselves, or as attorney
-  for two people?** We assume not. The ticket has an attorney sign every line that the absent person
-  would have, but rule 3 outranks it. Other signers are tried, and failing that, the page is held up.
-- **Should an attorney's line tell absent namesakes apart?** It has no description, as the ticket asks.
-  So if two namesakes have the same attorney and the same title in one company, their lines read the
-  same and share a reference. We assume that the sheet then counts for whichever has the authority.
+- **May another block's sheets count when the program gives up on a reference?** The ticket treats the
+  page as if those lines weren't listed, but also says that giving up never makes a sheet count. If the
+  list has a second good block, it's kept, though the one that was given up on might have come first.
+  We assume that's meant: no sheet counts that wouldn't count without those lines.
 
 ## Rules that must always hold
 1. Every party gets exactly one signature block per document, and it names all of that party's roles.
@@ -29,6 +27,8 @@
 13. A deal that names no attorney gets the same answers and references as before there were attorneys.
 14. Nobody signs beyond their authority because an amount was misread.
 15. Every sheet that's listed is counted, or reported by `status`, or else the run is refused.
+16. The program never gives up on the preferred block's reference, or on a deal that README.md gives
+    times for. Giving up changes no reference, and never makes a sheet count.
 
 ## Other rules
 - If a company's first signer loops or leads to nobody, its next recorded signer is tried. The page is
@@ -41,8 +41,10 @@
   Party column and the name under a line show only the name. Two documents may share a title too, and
   then only the id in a reference tells them apart.
 - A new value or signing date doesn't change a reference, since neither is on the page.
-- No search gives up on a block that takes too long, so a contrived one (see README.md) stalls the
+- The search for the preferred block never gives up, so a contrived one (see README.md) stalls the
   whole run.
+- `status` says "too many ways to check" only where it would have said "another draft". A line for a
+  page that's held up still says "held up", even if its reference was given up on.
 - A block that doesn't fit on one sheet runs on to the next, and only the last has the footer and the
   reference. By the style's measures, that takes about four lines with long chains.
 - Names count as the same if they differ only in case, accents (U+0300 to U+036F, alone or within a
@@ -67,11 +69,14 @@
 - A person's `attorney` has to be another person's id. Even `null` is refused.
 - Someone who isn't away signs for themselves. While they're away, their attorney signs their lines, as
   a party or for a company, with their place among the signers and their scope, limit and term.
-- Nobody is on two lines of a block, whether they sign them or are signed for.
+- Nobody is on two lines of a block, whether they sign them or are signed for. So an attorney can't give
+  both of two signatures, even for two people.
 - An attorney who's away can't act, and their own attorney doesn't step in. A hold that says a person is
   away then adds that their attorney is too.
 - An attorney's line begins "By:", and names the absent person without a description. The attorney is
-  that sheet's signer everywhere, including the list of returns.
+  that sheet's signer everywhere, including the list of returns. If two namesakes have the same
+  attorney and title in one company, their lines share a reference, and the sheet counts for whichever
+  has the authority.
 - Where two signers need the same person, a hold also names each absent person there whose attorney
   would sign, since their return may free that attorney.
 - Pages follow the order of the documents and their parties. A role that's repeated is named once.
@@ -84,6 +89,7 @@
   - The deal still names each attorney who has a line. The absent person may be back, and the attorney
     is then still the one who's asked for a missing sheet.
   - The person whose sheet is missing isn't away.
+  - Its reference doesn't have too many ways to check (see README.md).
 - Among several such blocks, one with nothing missing is kept, and then the one whose reference comes
   last in the list. A reference takes its place from the last line that has it, even if that line
   repeats a sheet or names someone who isn't its signer.

@@ -35,6 +35,14 @@ pub fn Chain.people(self) -> List<Id> {
   }
 }
 
+pub fn Chain.link_count(self) -> Int {
+  match self {
+    :person(_) | :by_attorney(_, _) => 0
+    :alone(_, link) => 1 + link.chain.link_count()
+    :jointly(_, first, second) => 2 + first.chain.link_count() + second.chain.link_count()
+  }
+}
+
 // Lists the people whose lines are signed by their attorneys.
 pub spec fn principals(chain: Chain) -> [Id] {
   match chain {

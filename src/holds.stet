@@ -5,7 +5,7 @@ import ./authority {
 }
 import ./chain { Chain, Link, cannot_sign, involves, is_sound }
 import ./deal { Authority, Deal, Id, is_coherent, is_known }
-import ./kept { Cure, Slot }
+import ./kept { Cure, GivenUp, Slot }
 import ./returns { Returns }
 import ./search { DeadEnds, find_chain }
 
@@ -153,9 +153,10 @@ pub fn explain(slot: Slot, returned: Returns, edit dead_ends: DeadEnds) -> List<
       edit dead_ends,
     ) {
       cures = reason.cures(slot.deal)
-      if cures.any(
-        cure => not named.has(cure) and slot.kept_block(none, returned, cure) is not none
-      ) {
+      if cures.any(cure => {
+        var given_up: GivenUp = Map()
+        not named.has(cure) and slot.kept_block(none, returned, edit given_up, cure) is not none
+      }) {
         reasons.push(reason)
         named.extend(cures)
       }

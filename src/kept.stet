@@ -8,8 +8,23 @@ import ./deal { Authority, Company, Deal, Id, Phrase, everything, is_known }
 import ./returns { Returns, is_listed }
 import ./wording { word_block }
 
+// The work that one search may do. A step is trying two ways to sign as a pair, and a link takes
+// longer to store and to word. README.md gives both numbers.
+pub const max_steps = 50_000_000
+const steps_per_link = 10
+
 // A page whose block is still to be chosen.
-pub data Slot { deal: read Deal, occasion: read Occasion, party: Id, roles: [Phrase] }
+pub data Slot {
+  deal: read Deal,
+  occasion: read Occasion,
+  party: Id,
+  roles: [Phrase],
+  step_limit: Size = max_steps,
+}
+
+// The references that had too many ways to check, each with the number of missing sheets that its
+// search was allowing for.
+pub type GivenUp = Map<Text, Int>
 
 pub spec fn Slot.is_in_the_deal(self) -> Bool {
   is_known(@party, @deal) and @deal.documents.has(@occasion.document_id)
@@ -52,7 +67,13 @@ spec fn is_nearly_signed(people: [Id], reference: Str, returned: Returns) -> Boo
 
 // `preferred` is the block that the page would have if nothing were back. With a cure, this returns
 // the block that would be kept if that were mended.
-pub fn Slot.kept_block(self, preferred: Chain?, returned: Returns, cure: Cure? = none) -> Chain? {
+pub fn Slot.kept_block(
+  self,
+  preferred: Chain?,
+  returned: Returns,
+  edit given_up: GivenUp,
+  cure: Cure? = none,
+) -> Chain? {
   proved require if preferred is some(chain) { is_sound(chain, @party, @deal, @occasion) }
   claim if result is some(chain) and cure is none {
     is_allowed(chain, @party, @deal, @occasion)
@@ -71,11 +92,13 @@ pub fn Slot.kept_block(self, preferred: Chain?, returned: Returns, cure: Cure? =
   // A block with nothing missing comes first, and then the one whose reference is latest.
   for missing in 0..=1 {
     for reference in references {
+      if given_up.get(reference) is some(too_many) and missing >= too_many { continue }
+
       // Most sheets are of the preferred block, and those need no search.
       candidates: List<Chain> = if preferred is some(chain) and preferred_reference == reference {
         [copy chain]
       } else {
-        var dead_ends = Set<Id>()
+        var work = Work { steps_left: @step_limit }
         Recall {
           deal: @deal,
           occasion: @occasion,
@@ -83,7 +106,10 @@ pub fn Slot.kept_block(self, preferred: Chain?, returned: Returns, cure: Cure? =
           reference,
           may_lack_one: missing == 1,
           cure,
-        }.chains(@party, [], edit dead_ends)
+        }.chains(@party, [], edit work) catch TooManyWays {} {
+          given_up[reference] = missing
+          continue
+        }
       }
 
       for chain in candidates {
@@ -109,6 +135,14 @@ data Recall {
   cure: read Cure?,
 }
 
+// The dead ends are companies that have been found to have no way to sign.
+data Work { steps_left: Size, dead_ends: Set<Id> = Set() }
+data TooManyWays {}
+
+fn Work.spend(edit self, steps: Int) {
+  @steps_left = Size.of(@steps_left - steps) else fail TooManyWays {}
+}
+
 spec fn Recall.allows(self, chain: Chain, id: Id, path: [Id]) -> Bool {
   is_allowed(chain, id, @deal, @occasion)
     and (every above in path { not involves(chain, above) })
@@ -124,14 +158,13 @@ spec fn Recall.allows_link(self, link: Link, id: Id, path: [Id]) -> Bool {
     and @allows(link.chain, link.authority.signer, path)
 }
 
-// Lists every way for `id` to sign without the companies on the path. The dead ends are companies
-// that have none.
-fn Recall.chains(self, id: Id, path: [Id], edit dead_ends: Set<Id>) -> List<Chain> {
-  claim if @cure is none {
+// Lists every way for `id` to sign without the companies on the path.
+fn Recall.chains(self, id: Id, path: [Id], edit work: Work) -> List<Chain> {
+  claim if succeeds and @cure is none {
     every chain in result { @allows(chain, id, path) }
   }
 
-  if path.has(id) or dead_ends.has(id) { return [] }
+  if path.has(id) or work.dead_ends.has(id) { return [] }
   if @deal.people.get(id) is some(person) {
     // An attorney's line stands whether or not the person is still away.
     var lines = List<Chain>()
@@ -144,7 +177,8 @@ fn Recall.chains(self, id: Id, path: [Id], edit dead_ends: Set<Id>) -> List<Chai
   }
 
   company = @deal.companies[id]
-  known_dead_ends = dead_ends.size
+  work.spend(steps_per_link * company.signers.sum(record => record.may_sign.size))
+  known_dead_ends = work.dead_ends.size
   below = path + [id]
   var links = List<Frozen<Link>>()
   for authority in @usable_records(id, company) {
@@ -152,12 +186,13 @@ fn Recall.chains(self, id: Id, path: [Id], edit dead_ends: Set<Id>) -> List<Chai
       every link in links { @allows_link(link, id, path) }
     }
 
-    for chain in take @chains(authority.signer, below, edit dead_ends) {
+    for chain in take @chains(authority.signer, below, edit work) {
+      work.spend(steps_per_link * (authority.may_sign.size + chain.link_count()))
       links.push(Frozen.of(Link { authority, chain }))
     }
   }
 
-  var found = @pairs(id, links)
+  var found = @pairs(id, links, edit work)
   for link in take links {
     if not needs_second_signature(company, link.authority, @occasion) {
       found.push(:alone(id, link))
@@ -165,11 +200,11 @@ fn Recall.chains(self, id: Id, path: [Id], edit dead_ends: Set<Id>) -> List<Chai
   }
 
   if found.is_empty() {
-    dead_ends.add(id)
+    work.dead_ends.add(id)
   } else {
     // A company below this one may have failed only because it led back here.
-    while dead_ends.size > known_dead_ends {
-      dead_ends.swap_remove(dead_ends.key_at(dead_ends.size - 1))
+    while work.dead_ends.size > known_dead_ends {
+      work.dead_ends.swap_remove(work.dead_ends.key_at(work.dead_ends.size - 1))
     }
   }
 
@@ -185,27 +220,33 @@ fn Recall.can_sign(self, id: Id) -> Bool {
 
 // Pairs the links in both orders, even where one would do. One side has to have all its sheets
 // back.
-fn Recall.pairs(self, id: Id, links: [Frozen<Link>]) -> List<Chain> {
-  claim every pair in result {
-    pair is :jointly(company, first, second)
-      and company == id
-      and links.has(first)
-      and links.has(second)
-      and first.authority.signer != second.authority.signer
-      and share_nobody(first.chain, second.chain)
+fn Recall.pairs(self, id: Id, links: [Frozen<Link>], edit work: Work) -> List<Chain> {
+  claim if succeeds {
+    every pair in result {
+      pair is :jointly(company, first, second)
+        and company == id
+        and links.has(first)
+        and links.has(second)
+        and first.authority.signer != second.authority.signer
+        and share_nobody(first.chain, second.chain)
+    }
   }
 
   people = links.map(link => link.chain.everyone_named())
   is_signed =
     links.map(link => link.chain.people().all(person => @returned.has(@reference, person)))
+  work.spend(is_signed.count(signed => signed) * links.size)
   var pairs = List<Chain>()
   for at, one in links {
     if not is_signed[at] { continue }
     for other_at, other in links {
       if one.authority.signer == other.authority.signer { continue }
       if people[at].any(person => people[other_at].has(person)) { continue }
-      pairs.push(:jointly(id, one, other))
-      if not is_signed[other_at] { pairs.push(:jointly(id, other, one)) }
+      pair: Chain = :jointly(id, one, other)
+      orders = if is_signed[other_at] { 1 } else { 2 }
+      work.spend(steps_per_link * orders * pair.link_count())
+      pairs.push(pair)
+      if orders == 2 { pairs.push(:jointly(id, other, one)) }
     }
   }
 

@@ -1,4 +1,5 @@
-import ./deal { Period }
+import random
+import ./deal { Period, Person }
 import ./model { Model, model_pages }
 import ./pages { all_pages }
 import ./samples {
@@ -170,6 +171,40 @@ test "each page has the block that a search of every possibility gives it" (seed
   }
 }
 
+test "wherever the search gives up, a page is as if those lines weren't listed" (seed: u64) {
+  var rng = random.new(seed)
+  deal = varied_deals(seed, 1)[0]
+  back = draw_returns(deal, seed)
+  pages = all_pages(deal, as_returns(back), step_limit: rng.below(1000))
+  unchecked = pages.flat_map(page => page.unchecked)
+  rest = back.filter(((reference, _)) => not unchecked.has(reference))
+  expect model_pages(deal).all(preferred => not unchecked.has(preferred.reference))
+  for at, expected in model_pages(deal, rest) {
+    expect (word_page(deal, pages[at])?.reference else "") == expected.reference
+    expect pages[at].back == expected.lines
+      .map(line => line.person)
+      .filter(person => rest.has((expected.reference, person)))
+  }
+}
+
+test "with no work allowed, only the preferred block's sheets count" {
+  ann = sheets(["ann"], [("a", run_by(["ann"]))])
+  bob = sheets(["bob"], [("a", run_by(["bob"]))])
+  deal = deal_with([("a", run_by(["ann", "bob"]))])
+  page = all_pages(deal, returns.parse(ann + bob), step_limit: 0)[0]
+  expect page.back == ["ann"] and page.unchecked == [bob.cut(' ').0]
+}
+
+test "each reference has the whole limit to itself" {
+  ids = List<Id>.filled_by(7, n => "c{n}")
+  tangle = ids.map(id => (id, run_by(ids + ["ann", "bob"])))
+  deal = deal_with(tangle + [("a", run_by(["c0", "zoe"]))])
+  stale = "note/a/00000000 ann\nnote/a/00000000 bob\n"
+  back = returns.parse(sheets(["zoe"], [("a", run_by(["zoe"]))]) + stale)
+  page = all_pages(deal, back, step_limit: 10_000)[0]
+  expect page.back == ["zoe"] and page.unchecked == ["note/a/00000000"]
+}
+
 test "once the awaited sheets come back, nobody is asked for any more" (seed: u64) {
   deal = varied_deals(seed, 1)[0]
   var back = draw_returns(deal, seed)
@@ -196,4 +231,15 @@ test "a signed page stays signed, whoever goes away or is preferred" (seed: u64)
     expect page.is_signed() == before[at].is_signed()
     if page.is_signed() { expect word_page(deal, page) == word_page(deal, before[at]) }
   }
+}
+
+test "the search doesn't give up on fifty signers who all have the same attorney" {
+  ids = List<Id>.filled_by(50, n => "p{n}")
+  var deal = deal_with([("a", run_by(ids + ["ann"]))])
+  for id in ids {
+    deal.people[id] = Person { name: id, away: [Period {}], attorney: "cy" }
+  }
+
+  back = returns.parse("note/a/00000000 cy")
+  expect all_pages(deal, back)[0].unchecked.is_empty()
 }

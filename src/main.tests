@@ -1,7 +1,10 @@
 // These tests run the real main on a simulated machine.
+import json
 import server/scenarios {
   CommandResult, check_all_or_nothing, check_concurrent, read_file, run_command, write_file,
 }
+import ./deal { Document, Id, Party, Person }
+import ./samples { deal_with, march, two_of }
 
 const harbor: [u8] = embed "../examples/harbor.json"
 
@@ -777,5 +780,63 @@ test "a list whose lines end in a bare CR isn't taken for one long comment" with
       stderr: "packets: back.txt: line 1: a comment runs on into the next line, "
         + "so end each line with LF or CR LF\n",
     }
+  })
+}
+
+// Three layers of companies that each need two signatures, over the same nine directors.
+fn tiered_deal() -> Text {
+  directors = List<Id>.filled_by(9, n => "p{n + 1}")
+  var deal = deal_with([("c1", two_of(["c2", "c3"])), ("c2", two_of(["c4", "c5"]))])
+  deal.companies["c3"] = two_of(["c6", "c7"])
+  for n in 4..=7 { deal.companies["c{n}"] = two_of(directors) }
+  for id, edit company in deal.companies { company.name = "Tier {id[1..]} Ltd" }
+  deal.people = Map.of(directors, id => (id, Person { name: "Director {id[1..]}" }))
+  deal.name = "Project Tier"
+  deal.signing_date = march(1)
+  deal.kinds = ["finance"]
+  deal.documents = Map.of_pairs([
+    (
+      "loan",
+      Document {
+        title: "Amended Loan Agreement",
+        kind: "finance",
+        parties: [Party { party: "c1", roles: ["Borrower"] }],
+      },
+    ),
+  ])
+
+  json.encode(deal)
+}
+
+test "a reference with too many ways to check is reported, and changes nothing" with scenarios {
+  back = List<Text>.filled_by(8, n => "loan/c1/9e0fba5f p{n + 1}")
+  with_quay(tiered_deal(), back.join("\n"), () => {
+    expect run_command("check deal.json --returned back.txt") == CommandResult {
+      stdout: """
+        Project Tier, to be signed on 2027-03-01
+
+        Amended Loan Agreement
+          Tier 1 Ltd, as Borrower: Director 1, Director 2, Director 3, Director 4, Director 5, Director 6, Director 7 and Director 8
+
+        1 page: 1 ready, 0 held up.
+
+        """,
+    }
+
+    var report = "Not counted\n"
+    for at, line in back {
+      report.add("  line {at + 1}: {line} (too many ways to check)\n")
+    }
+
+    unlisted = run_command("status deal.json").stdout
+    expect run_command("status deal.json --returned back.txt") == CommandResult {
+      exit_code: 1,
+      stdout: unlisted.replace("Documents complete", "{report}\nDocuments complete"),
+    }
+
+    // The preferred block's sheets still count.
+    awaited = unlisted.lines().filter(line => line.starts_with("  "))
+    write_file("back.txt", "{awaited.join("\n")}\n{back.join("\n")}")
+    expect run_command("status deal.json --returned back.txt").exit_code == 0
   })
 }

@@ -5,7 +5,7 @@ import ./chain {
 }
 import ./deal { Deal, Id, Party, Phrase, is_coherent }
 import ./holds
-import ./kept { Slot }
+import ./kept { GivenUp, Slot, max_steps }
 import ./returns { Returns, is_listed }
 import ./search { DeadEnds, find_chain }
 import ./wording { word_page }
@@ -15,7 +15,8 @@ pub data Page {
   party: Id,
   roles: List<Phrase>,
   status: Status,
-  back: List<Id>,  // The signers whose sheets of this block have come back.
+  back: List<Id>,              // The signers whose sheets of this block have come back.
+  unchecked: List<Text> = [],  // The returned references that had too many ways to check.
 }
 
 pub type Status = ready(Chain) | held(reasons: List<Text>)
@@ -98,7 +99,11 @@ pub spec fn matches_the_list(page: Page, deal: Deal, returned: Returns) -> Bool 
 }
 
 // Returns the pages in the order of the documents, and then of their parties.
-pub fn all_pages(deal: Deal, returned: Returns = Returns.new()) -> List<Page> {
+pub fn all_pages(
+  deal: Deal,
+  returned: Returns = Returns.new(),
+  step_limit: Size = max_steps,
+) -> List<Page> {
   proved require is_coherent(deal)
   claim every page in result { is_right(page, deal) }
   claim every id, document in deal.documents {
@@ -116,13 +121,13 @@ pub fn all_pages(deal: Deal, returned: Returns = Returns.new()) -> List<Page> {
         or every entry in document.parties { page_count(pages, done, entry.party) == 1 }
     }
 
-    pages.append(document_pages(deal, id, returned))
+    pages.append(document_pages(deal, id, returned, step_limit))
   }
 
   pages
 }
 
-fn document_pages(deal: Deal, id: Id, returned: Returns) -> List<Page> {
+fn document_pages(deal: Deal, id: Id, returned: Returns, step_limit: Size) -> List<Page> {
   require deal.documents.has(id)
   proved require is_coherent(deal)
   claim every page in result { page.document == id and is_right(page, deal) }
@@ -143,7 +148,7 @@ fn document_pages(deal: Deal, id: Id, returned: Returns) -> List<Page> {
     invariant every page in pages { matches_the_list(page, deal, returned) }
     invariant every done, _ in by_party { _rest.has(done) or page_count(pages, id, done) == 1 }
 
-    pages.push(fill(Slot { deal, occasion, party, roles }, returned, edit dead_ends))
+    pages.push(fill(Slot { deal, occasion, party, roles, step_limit }, returned, edit dead_ends))
   }
 
   pages
@@ -160,13 +165,21 @@ fn fill(slot: Slot, returned: Returns, edit dead_ends: DeadEnds) -> Page {
   claim matches_the_list(result, slot.deal, returned)
 
   preferred = find_chain(slot.deal, slot.occasion, slot.party, edit dead_ends)
-  status: Status = match slot.kept_block(preferred, returned) else preferred {
+  var given_up: GivenUp = Map()
+  status: Status = match slot.kept_block(preferred, returned, edit given_up) else preferred {
     some(chain) => :ready(chain)
     none => :held(holds.explain(slot, returned, edit dead_ends))
   }
 
   back: List<Id> = if status is :ready(chain) { slot.signers_back(chain, returned) } else { [] }
-  Page { document: slot.occasion.document_id, party: slot.party, roles: slot.roles, status, back }
+  Page {
+    document: slot.occasion.document_id,
+    party: slot.party,
+    roles: slot.roles,
+    status,
+    back,
+    unchecked: given_up.keys(),
+  }
 }
 
 fn roles_by_party(parties: [Party]) -> Map<Id, List<Phrase>> {

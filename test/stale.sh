@@ -84,3 +84,21 @@ for seed in $(seq 20); do
   group "$seed" > companies
   expect_stale 1 "t[1-$((seed % 3 + 1))]" 2 'another draft\|too many ways to check'
 done
+
+# Lists this many layers of two companies that both sign through the next two, over two directors.
+layers() {
+  printf 'c m p0\nm a1 b1\n'
+  for layer in $(seq $(($1 - 1))); do
+    for side in a b; do echo "$side$layer a$((layer + 1)) b$((layer + 1))"; done
+  done
+  printf 'a%s p1 p2\nb%s p1 p2\n' "$1" "$1"
+}
+
+# The search doesn't give up on the deals that README.md gives times for.
+for sheets in 1 2; do
+  layers 6 > companies
+  expect_stale 1 '^c$' "$sheets" 'another draft'
+
+  echo "c $(directors 50)" > companies
+  expect_stale 1 . "$sheets" 'another draft'
+done
