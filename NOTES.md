@@ -44,7 +44,8 @@
 - The search for the preferred block never gives up, so a contrived one (see README.md) stalls the
   whole run.
 - `status` says "too many ways to check" only where it would have said "another draft". A line for a
-  page that's held up still says "held up", even if its reference was given up on.
+  page that's held up still says "held up", even if its reference was given up on. Its hold still
+  names a record that alone keeps that block from counting, if mending it would release the page (rule 8).
 - A block that doesn't fit on one sheet runs on to the next, and only the last has the footer and the
   reference. By the style's measures, that takes about four lines with long chains.
 - Names count as the same if they differ only in case, accents (U+0300 to U+036F, alone or within a

@@ -131,7 +131,12 @@ fn absences(id: Id, deal: Deal) -> List<Cure> {
 }
 
 // Returns a line for each record in the way.
-pub fn explain(slot: Slot, returned: Returns, edit dead_ends: DeadEnds) -> List<Text> {
+pub fn explain(
+  slot: Slot,
+  returned: Returns,
+  edit dead_ends: DeadEnds,
+  given_up: GivenUp = Map(),
+) -> List<Text> {
   proved require is_coherent(slot.deal) and dead_ends.are_true(slot.deal, slot.occasion)
   proved require is_known(slot.party, slot.deal)
     and cannot_sign(slot.party, slot.deal, slot.occasion)
@@ -153,10 +158,7 @@ pub fn explain(slot: Slot, returned: Returns, edit dead_ends: DeadEnds) -> List<
       edit dead_ends,
     ) {
       cures = reason.cures(slot.deal)
-      if cures.any(cure => {
-        var given_up: GivenUp = Map()
-        not named.has(cure) and slot.kept_block(none, returned, edit given_up, cure) is not none
-      }) {
+      if cures.any(cure => not named.has(cure) and would_release(cure, slot, returned, given_up)) {
         reasons.push(reason)
         named.extend(cures)
       }
@@ -166,6 +168,17 @@ pub fn explain(slot: Slot, returned: Returns, edit dead_ends: DeadEnds) -> List<
   // No claim can say this of the sentences, so it's proved here, where they're still reasons.
   prove every reason in reasons { reason.is_true(slot.deal, slot.occasion) }
   reasons.map(reason => reason.line(slot.deal))
+}
+
+// Says whether the cure would let a held page keep a signed block. A search can be long, so this
+// leaves out those that would only end as they did without the cure.
+fn would_release(cure: Cure, slot: Slot, returned: Returns, given_up: GivenUp) -> Bool {
+  if cure is :limits(_, record) and refusal(record, slot.occasion) is none and not record.jointly {
+    return false
+  }
+
+  var too_long = copy given_up
+  slot.kept_block(none, returned, edit too_long, cure) is not none
 }
 
 // A thorough explanation goes on to every company that the usable records lead to.

@@ -1,5 +1,5 @@
 import random
-import ./deal { Company, Period }
+import ./deal { Company, Period, Person }
 import ./model { Model, Returned, model_pages, name_and_description }
 import ./pages { all_pages }
 import ./samples {
@@ -321,6 +321,23 @@ test "a hold names the person or the attorney whose sheet of a signed block is m
   ]
   expect all_pages(deal)[0].status == :held(usual)
   expect all_pages(deal, back)[0].status == :held(usual + [line])
+}
+
+test "a hold names a cure that would release the page, even if the search gives up without it" {
+  crowd = List<Id>.filled_by(50, n => "p{n}")
+  var deal = deal_with([("a", two_of(["b", "zoe"])), ("b", run_by(List<Id>() + ["ann"] + crowd))])
+  for id in crowd { deal.people[id] = Person { name: id } }
+  deal.people["zoe"].away = []
+  reference = model_pages(deal)[0].reference
+  back = as_returns([(reference, "ann"), (reference, "zoe")])
+  deal.people["zoe"].away = [Period {}]
+  expect all_pages(deal, back, step_limit: 1000)[0].is_signed()
+
+  deal.companies["b"].signers[0].up_to = 999
+  page = all_pages(deal, back, step_limit: 1000)[0]
+  expect page.unchecked == [reference]
+  expect page.status is :held(lines)
+    and lines.has("Ann, Director of B LLC, has a limit below this document's value")
 }
 
 test "a hold doesn't repeat a cure that it has named already" {

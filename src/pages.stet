@@ -168,7 +168,7 @@ fn fill(slot: Slot, returned: Returns, edit dead_ends: DeadEnds) -> Page {
   var given_up: GivenUp = Map()
   status: Status = match slot.kept_block(preferred, returned, edit given_up) else preferred {
     some(chain) => :ready(chain)
-    none => :held(holds.explain(slot, returned, edit dead_ends))
+    none => :held(holds.explain(slot, returned, edit dead_ends, given_up))
   }
 
   back: List<Id> = if status is :ready(chain) { slot.signers_back(chain, returned) } else { [] }

@@ -60,6 +60,12 @@ expect_stale 1 . 8 'too many ways to check'
 { echo 'c t1 t2'; boards 4 12; } > companies
 expect_stale 10 . 40 'too many ways to check'
 
+# When a signer has gone away too, the hold asks of each record whether it's in a signed block's way.
+{ printf 'c p0 m\nm t1 t2\n'; boards 4 12; } > companies
+expect_stale 3 . 15 'too many ways to check'
+sed 's/"Person p0"/&, "away": [{}]/' after.json > away.json
+[ "$(timeout 10 "$PROGRAM" status away.json --returned back.txt | grep -c '(held up)$')" = 15 ]
+
 boards 7 3 > companies
 expect_stale 1 none 1 'too many ways to check'
 
