@@ -65,6 +65,11 @@ spec fn is_nearly_signed(people: [Id], reference: Str, returned: Returns) -> Boo
   back >= 1 and back >= people.size - 1
 }
 
+// None of these references will be searched for again, and none is the preferred one.
+spec fn is_settled(given_up: GivenUp, missing: Int, preferred: Text?) -> Bool {
+  every reference, too_many in given_up { too_many <= missing and preferred != reference }
+}
+
 // `preferred` is the block that the page would have if nothing were back. With a cure, this returns
 // the block that would be kept if that were mended.
 pub fn Slot.kept_block(
@@ -85,13 +90,23 @@ pub fn Slot.kept_block(
 
   claim if returned.lines.is_empty() { result is none }
 
+  // It never gives up on the preferred block, or keeps one that it has given up on.
+  claim if (old given_up).is_empty() {
+    (if preferred is some(chain) { not given_up.has(@reference(chain)) })
+      and if result is some(chain) { not given_up.has(@reference(chain)) }
+  }
+
   references = returned.latest_references(@occasion.document_id, @party)
   if references.is_empty() { return none }
   preferred_reference = preferred.map(chain => @reference(chain))
 
   // A block with nothing missing comes first, and then the one whose reference is latest.
   for missing in 0..=1 {
+    invariant if (old given_up).is_empty() { is_settled(given_up, missing, preferred_reference) }
+
     for reference in references {
+      invariant if (old given_up).is_empty() { is_settled(given_up, missing, preferred_reference) }
+
       if given_up.get(reference) is some(too_many) and missing >= too_many { continue }
 
       // Most sheets are of the preferred block, and those need no search.
