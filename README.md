@@ -82,7 +82,15 @@ list. It also lists each line that doesn't count, with one of these reasons:
 | no such page | The reference doesn't begin with any page's `document/party/` |
 | held up | That page is held up |
 | another draft | That page's block has a different reference |
+| too many ways to check | The same, but the program gave up on finding this reference's block, so it may be good |
 | not its signer | The reference is right, but this person doesn't sign that block |
+
+A reference that isn't the preferred block's has to be compared with every block that it could stand
+for. There's one search for a block with all its sheets back, and then one for a block that lacks a
+sheet. Each gives up after **50,000,000 steps**, so every machine gives the same answer, and the page is
+then treated as if that reference's lines weren't listed. Trying two ways to sign as a pair is one
+step. It takes ten for each link of each way that's built, and for each word of a `may_sign` that's
+read or copied. The preferred block needs no search, so its sheets are always recognized.
 
 ## The deal file
 
@@ -136,6 +144,8 @@ These hold for any deal and any list of returns, on every run that finishes.
 - **Returns.** A sheet counts as back if the list has its page's reference with its own signer, and not
   otherwise. A block is kept only if at least one of its sheets is back and at most one is missing.
   Finding every block that should be kept is only tested.
+- **Giving up.** The program never gives up on the preferred block's reference. One that it gives up on
+  is never its page's reference, so none of those lines count.
 - **Complete documents.** A document is complete when none of its pages is held up and every sheet of
   those pages is back, and not before. Today's records allow each of its blocks.
 - **Packets.** Every sheet of a ready page is either back or in its signer's packet, once, and never
@@ -159,6 +169,9 @@ checklist and status, and putting them into files.
   tries every possibility, on small random deals with several documents and every kind of rule.
 - That a block is kept whenever the rule says so, and which of several is. The model lists every block
   that the records allow, on the same deals with random lists of returns.
+- That a page is otherwise as if the lines that were given up on weren't listed, which is compared with
+  the model under small limits.
+- That the limit is high enough for the deals below, and low enough to end a search in seconds.
 - That with nothing back, the answers and references are what they were before returns were tracked,
   and that with no attorney, they're what they were before there were attorneys.
 - The sentence that states each reason for a hold, and which records a hold names. One test mends each
@@ -166,25 +179,26 @@ checklist and status, and putting them into files.
 - The layout of the HTML files and of what the commands print, which packet goes in which file, and
   why a line of the list isn't counted. They are read back and compared with the model. No test shows
   them in a browser.
-- Decoding the JSON, reading the list, finding namesakes and blank names, the messages for mistakes,
-  and the exit codes.
+- Decoding the JSON and its amounts, reading the list, finding namesakes and blank names, the
+  messages for mistakes, and the exit codes.
 - That a page's reference changes with its wording. It ends in a 32-bit hash, so two wordings could
   share one by rare chance, and a sheet of one would then count for the other.
 - That the searches finish, and that the program doesn't crash.
 - That the folder is whole or missing after a crash, a failing disk or two builds at once.
 
-Building 30,000 pages takes about two seconds. The search never gives up, so it can be very slow on a
-single block that nests many two-signature companies with too few people between them, such as nine
-that are all directors of each other. So can a chain of 25 companies that each list the next twice,
-first as a joint signer. Explaining a hold searches again for each record that it looks at.
+Building 30,000 pages takes about two seconds. The search for the preferred block never gives up, so it
+can be very slow on a single block that nests many two-signature companies with too few people between
+them, such as nine that are all directors of each other, or seven that each list the others before
+twelve shared directors. So can a chain of 25 companies that each list the next twice, first as a joint
+signer. Explaining a hold searches again for each record that it looks at.
 
 `status` takes about a second for 30,000 pages with all their sheets back. A reference that isn't the
-preferred block's has to be compared with every block that it could stand for, which takes longest if
-it's from another draft or lacks a sheet. For 30,000 of those, that's about 2 seconds if each company
-has ten signers, and 10 if it has fifty. Each layer of companies that can all sign through the same two
-others multiplies the time by about six: three layers took 46 seconds, and six took a quarter of a
-second for each page. So a single such line can exhaust time and memory on a block with a dozen layers,
-or with many companies that all sign for each other.
+preferred block's takes longest if it's from another draft or lacks a sheet. For 30,000 of those, that's
+about 2 seconds if each company has ten signers, and 10 if it has fifty. Each layer of companies that
+can all sign through the same two others multiplies the time by about five: three layers took 32
+seconds, and six took a tenth of a second for each page. It gives up on eight layers, or on seven
+companies that all sign for each other through three officers. In the deals that were tried, giving up
+took under a second for each reference, and at most about 110 MB.
 
 An attorney's sheet could be for anyone who names them. If all of a company's signers name the same
 one, 30,000 such references take about 5 seconds with ten signers, and two minutes with fifty.
