@@ -71,7 +71,7 @@ sheets go in one list: a second `--returned` is refused, as is a second `--out`.
 A page keeps a block that's been signed, even if someone else is preferred now or its signers have
 gone away. Its wording has to be unchanged, today's records have to allow it, and at most one of its
 sheets can be missing, from someone who isn't away. An attorney's line stands even once the absent
-person is back, so long as the deal still names that attorney. NOTES.md has the exact rule.
+person is back, so long as the deal still names that attorney. NOTES.md has the finer points.
 
 `build` leaves the sheets that are back out of the packets, and ticks them on the checklist. `status`
 counts each document's signed pages, and lists what each person still owes, ready to paste into the
