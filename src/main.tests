@@ -3,22 +3,54 @@ import json
 import server/scenarios {
   CommandResult, check_all_or_nothing, check_concurrent, read_file, run_command, write_file,
 }
-import ./deal { Document, Id, Party, Person }
+import time
+import ./deal { Amount, Deal, Document, Id, Party, Period, Person, Phrase }
 import ./samples { deal_with, march, two_of }
 
-const harbor: [u8] = embed "../examples/harbor.json"
+const harbor_file: [u8] = embed "../examples/harbor.json"
+const attorney_file: [u8] = embed "../examples/attorney.json"
+const lending_file: [u8] = embed "../examples/quay.json"
 
-// In held.json, Farah's term has ended, which leaves the bank one signer short.
-fn with_tool(scene: fn()) {
-  held = harbor.replace("2027-12-31", "2026-12-31")
-  misspelled = harbor.replace(`"party": "works"`, `"party": "work"`)
-  files: [(Str, [u8])] = [("harbor.json", harbor), ("held.json", held), ("bad.json", misspelled)]
+fn parse_deal(file: [u8]) -> Deal {
+  deal_file.parse(file.utf8_lossy()) catch e { panic("{e.lines.join("\n")}") }
+}
+
+fn harbor_deal() -> Deal { parse_deal(harbor_file) }
+fn attorney_deal() -> Deal { parse_deal(attorney_file) }
+fn lending_deal() -> Deal { parse_deal(lending_file) }
+
+// Farah's term has ended, which leaves the bank one signer short.
+fn held_deal() -> Deal {
+  var deal = harbor_deal()
+  deal.companies["bank"].signers[1].term.until = time.Date.of(2026, 12, 31)
+  deal
+}
+
+fn signed_on(date: time.Date, take deal: Deal) -> Deal { Deal { ..deal, signing_date: date } }
+
+// Plays the scene on a machine that has this deal in deal.json, and this list in back.txt.
+fn with_deal(deal: Deal, back: Str = "", scene: fn()) {
+  with_deal_file(json.encode(deal), back, scene)
+}
+
+fn with_deal_file(text: Str, back: Str = "", scene: fn()) {
+  files: [(Str, [u8])] = [("deal.json", text.bytes), ("back.txt", back.bytes)]
   scenarios.run(main, autostart: false, files: files, scene)
 }
 
+// A Deal doesn't keep the spelling of its amounts. So a test gives an amount this value, and then
+// `spelled_as` writes the file with other characters in its place.
+const respelled: Amount = 123456.78
+
+fn spelled_as(spelling: Str, deal: Deal) -> Text {
+  text = json.pretty(json.encode(deal))
+  expect text.contains("{respelled}")
+  text.replace("{respelled}", spelling)
+}
+
 test "check lists who signs each page" with scenarios {
-  with_tool(() => {
-    expect run_command("check harbor.json") == CommandResult {
+  with_deal(harbor_deal(), () => {
+    expect run_command("check deal.json") == CommandResult {
       stdout: """
         Project Harbor, to be signed on 2027-03-01
 
@@ -44,8 +76,8 @@ test "check lists who signs each page" with scenarios {
 }
 
 test "check explains a hold, and exits with 1" with scenarios {
-  with_tool(() => {
-    checked = run_command("check held.json")
+  with_deal(held_deal(), () => {
+    checked = run_command("check deal.json")
     expect checked.exit_code == 1 and checked.stdout.ends_with("8 pages: 7 ready, 1 held up.\n")
     expect checked.stdout.contains("""
       Collateral Agent: HELD UP
@@ -56,14 +88,17 @@ test "check explains a hold, and exits with 1" with scenarios {
 }
 
 test "a deal file that can't be used exits with 2" with scenarios {
-  with_tool(() => {
+  var deal = harbor_deal()
+  deal.documents["spa"].parties[2].party = "work"
+  deal.documents["credit"].parties[1].party = "work"
+  with_deal(deal, () => {
     expect run_command("check none.json")
       == CommandResult { exit_code: 2, stderr: "packets: none.json: no such file or folder\n" }
-    expect run_command("check bad.json") == CommandResult {
+    expect run_command("check deal.json") == CommandResult {
       exit_code: 2,
       stderr: """
-        packets: bad.json: documents.spa.parties[2].party: no person or company has the id "work"
-        packets: bad.json: documents.credit.parties[1].party: no person or company has the id "work"
+        packets: deal.json: documents.spa.parties[2].party: no person or company has the id "work"
+        packets: deal.json: documents.credit.parties[1].party: no person or company has the id "work"
 
         """,
     }
@@ -73,8 +108,8 @@ test "a deal file that can't be used exits with 2" with scenarios {
 }
 
 test "show prints a document's pages, with the nested wording under each line" with scenarios {
-  with_tool(() => {
-    expect run_command("show harbor.json consulting") == CommandResult {
+  with_deal(harbor_deal(), () => {
+    expect run_command("show deal.json consulting") == CommandResult {
       stdout: """
         Harbor Holdings LP,
         a Delaware limited partnership,
@@ -106,27 +141,27 @@ test "show prints a document's pages, with the nested wording under each line" w
         """,
     }
 
-    expect run_command("show harbor.json").stdout.count("[Signature Page to") == 8
-    expect run_command("show harbor.json lease") == CommandResult {
+    expect run_command("show deal.json").stdout.count("[Signature Page to") == 8
+    expect run_command("show deal.json lease") == CommandResult {
       exit_code: 2,
-      stderr: "packets: harbor.json: no document has the id \"lease\"\n",
+      stderr: "packets: deal.json: no document has the id \"lease\"\n",
     }
   })
 }
 
 test "show prints no signature line for a page that's held up" with scenarios {
-  with_tool(() => {
-    shown = run_command("show held.json credit")
+  with_deal(held_deal(), () => {
+    shown = run_command("show deal.json credit")
     expect shown.exit_code == 1 and not shown.stdout.contains("Émile")
     expect shown.stdout.ends_with("HELD UP: the page for Northgate Bank plc to Credit Agreement\n")
-    expect run_command("show held.json spa").exit_code == 0
+    expect run_command("show deal.json spa").exit_code == 0
   })
 }
 
 test "build writes a packet for each signer, and the checklist" with scenarios {
-  with_tool(() => {
-    overview = run_command("check harbor.json").stdout
-    expect run_command("build harbor.json --out closing")
+  with_deal(harbor_deal(), () => {
+    overview = run_command("check deal.json").stdout
+    expect run_command("build deal.json --out closing")
       == CommandResult { stdout: "{overview}Wrote 5 packets and the checklist.\n" }
 
     for (person, page_count) in [
@@ -145,8 +180,8 @@ test "build writes a packet for each signer, and the checklist" with scenarios {
 }
 
 test "build sends out the other pages when one is held up" with scenarios {
-  with_tool(() => {
-    expect run_command("build held.json --out closing").exit_code == 1
+  with_deal(held_deal(), () => {
+    expect run_command("build deal.json --out closing").exit_code == 1
     expect read_file("closing/packet-emile.html") is none
     expect read_file("closing/packet-ann.html") is not none
     expect read_file("closing/checklist.html")?.count("HELD UP") == 1
@@ -154,10 +189,10 @@ test "build sends out the other pages when one is held up" with scenarios {
 }
 
 test "build leaves out the sheets that are back, and ticks them" with scenarios {
-  with_tool(() => {
-    write_file("back.txt", "consulting/holdings/16eabb9c chidi\nconsulting/dana/2067fdeb dana\n")
-    overview = run_command("check harbor.json").stdout
-    expect run_command("build harbor.json --returned back.txt --out closing")
+  back = "consulting/holdings/16eabb9c chidi\nconsulting/dana/2067fdeb dana\n"
+  with_deal(harbor_deal(), back, () => {
+    overview = run_command("check deal.json").stdout
+    expect run_command("build deal.json --returned back.txt --out closing")
       == CommandResult { stdout: "{overview}Wrote 4 packets and the checklist.\n" }
     expect read_file("closing/packet-chidi.html") is none
     expect read_file("closing/packet-dana.html")?.count("Sign here") == 3
@@ -166,8 +201,8 @@ test "build leaves out the sheets that are back, and ticks them" with scenarios 
 }
 
 test "a list of returns that can't be used exits with 2, and nothing is written" with scenarios {
-  with_tool(() => {
-    command = each("check harbor.json", "show harbor.json", "build harbor.json --out closing")
+  with_deal(harbor_deal(), () => {
+    command = each("check deal.json", "show deal.json", "build deal.json --out closing")
     expect run_command("{command} --returned none.txt")
       == CommandResult { exit_code: 2, stderr: "packets: none.txt: no such file or folder\n" }
 
@@ -182,9 +217,9 @@ test "a list of returns that can't be used exits with 2, and nothing is written"
 }
 
 test "build leaves alone a folder that has files in it" with scenarios {
-  with_tool(() => {
+  with_deal(harbor_deal(), () => {
     write_file("closing/signed.pdf", "scan")
-    expect run_command("build harbor.json --out closing") == CommandResult {
+    expect run_command("build deal.json --out closing") == CommandResult {
       exit_code: 3,
       stderr: "packets: can't write the --out folder: it already exists, so name a new or empty one\n",
     }
@@ -194,26 +229,20 @@ test "build leaves alone a folder that has files in it" with scenarios {
 }
 
 test "whatever fails, the folder is whole or missing" with scenarios {
-  with_tool(() => check_all_or_nothing("build harbor.json --out closing"))
+  with_deal(harbor_deal(), () => check_all_or_nothing("build deal.json --out closing"))
 }
 
 test "two builds at once never mix their packets" with scenarios {
-  with_tool(() => {
-    check_concurrent("build harbor.json --out closing", "build held.json --out closing", busy: [
+  with_deal(harbor_deal(), () => {
+    write_file("held.json", json.encode(held_deal()))
+    check_concurrent("build deal.json --out closing", "build held.json --out closing", busy: [
       "busy",
     ])
   })
 }
 
-const quay: [u8] = embed "../examples/quay.json"
-
-fn with_quay(deal: [u8], back: Str, scene: fn()) {
-  files: [(Str, [u8])] = [("deal.json", deal), ("back.txt", back.bytes)]
-  scenarios.run(main, autostart: false, files: files, scene)
-}
-
 test "without a list, status awaits every sheet" with scenarios {
-  with_quay(quay, "", () => {
+  with_deal(lending_deal(), () => {
     expect run_command("status deal.json") == CommandResult {
       exit_code: 1,
       stdout: """
@@ -248,7 +277,7 @@ test "status counts a sheet once, and says why other lines don't count" with sce
       + "\r\nloan/bank/82abda09 emile\r\nloan/bank/82abda09 emile\r\nloan/bank/82abda09 ann\r\n"
       + "loan/fund/00000000 ann\r\nlease/fund/00000000 ann\r\n"
 
-  with_quay(quay, back, () => {
+  with_deal(lending_deal(), back, () => {
     expect run_command("status deal.json --returned back.txt") == CommandResult {
       exit_code: 1,
       stdout: """
@@ -284,7 +313,9 @@ test "a sheet doesn't count once the value is over its signer's limit" with scen
     advice/dana/86c3008c dana
     """
 
-  with_quay(quay.replace("900000", "1000000.01"), back, () => {
+  var deal = lending_deal()
+  deal.documents["loan"].value = 1000000.01
+  with_deal(deal, back, () => {
     expect run_command("status deal.json --returned back.txt") == CommandResult {
       exit_code: 1,
       stdout: """
@@ -309,7 +340,7 @@ test "one signature doesn't count where two are needed now" with scenarios {
     loan/bank/ef29fe68 emile
     """
 
-  with_quay(quay, back, () => {
+  with_deal(lending_deal(), back, () => {
     expect run_command("status deal.json --returned back.txt") == CommandResult {
       exit_code: 1,
       stdout: """
@@ -341,7 +372,7 @@ test "one signature doesn't count where two are needed now" with scenarios {
 }
 
 test "a line with one word is refused, by its number" with scenarios {
-  with_quay(quay, "loan/fund/9c1dbfd5 ann\n\nloan/bank/82abda09\n", () => {
+  with_deal(lending_deal(), "loan/fund/9c1dbfd5 ann\n\nloan/bank/82abda09\n", () => {
     refused = run_command("{each("check", "status")} deal.json --returned back.txt")
     expect refused.exit_code == 2 and refused.stdout == "" and refused.stderr.contains("line 3")
   })
@@ -356,7 +387,7 @@ test "when the signing slips a week, the signed pages are kept" with scenarios {
     advice/dana/86c3008c dana
     """
 
-  with_quay(quay.replace("2027-03-01", "2027-03-08"), back, () => {
+  with_deal(signed_on(march(8), lending_deal()), back, () => {
     expect run_command("status deal.json --returned back.txt") == CommandResult {
       stdout: """
         Project Quay, to be signed on 2027-03-08
@@ -383,7 +414,7 @@ test "a block with nothing missing is kept first, and then the one that's listed
     advice/fund/e4f2841f bo
     """
 
-  with_quay(quay.replace("2027-03-01", "2027-03-08"), back, () => {
+  with_deal(signed_on(march(8), lending_deal()), back, () => {
     expect run_command("status deal.json --returned back.txt") == CommandResult {
       exit_code: 1,
       stdout: """
@@ -406,20 +437,17 @@ test "a block with nothing missing is kept first, and then the one that's listed
 
 test "a pair is kept though it was reordered, one would do, and the one who signed is away"
     with scenarios {
-  deal = quay
-    .replace("2027-03-01", "2027-03-08")
-    .replace("900000", "400000")
-    .replace(`"Emile Roux"`, `"Emile Roux", "away": [{}]`)
-    .replace(`"signer": "gus"`, `"signer": "first"`)
-    .replace(`"signer": "farah"`, `"signer": "gus"`)
-    .replace(`"signer": "first"`, `"signer": "farah"`)
+  var deal = signed_on(march(8), lending_deal())
+  deal.documents["loan"].value = 400000
+  deal.people["emile"].away = [Period {}]
+  deal.companies["bank"].signers.reverse()
   back = """
     loan/bank/82abda09 emile
     advice/fund/50a8a198 ann
     advice/dana/86c3008c dana
     """
 
-  with_quay(deal, back, () => {
+  with_deal(deal, back, () => {
     expect run_command("build deal.json --returned back.txt --out out") == CommandResult {
       stdout: """
         Project Quay, to be signed on 2027-03-08
@@ -440,10 +468,8 @@ test "a pair is kept though it was reordered, one would do, and the one who sign
   })
 }
 
-const attorney: [u8] = embed "../examples/attorney.json"
-
 test "an attorney signs for those who are away, up to their limits" with scenarios {
-  with_quay(attorney, "", () => {
+  with_deal(attorney_deal(), () => {
     expect run_command("check deal.json") == CommandResult {
       stdout: """
         Project Quay, to be signed on 2027-03-01
@@ -466,7 +492,7 @@ test "an attorney signs for those who are away, up to their limits" with scenari
 }
 
 test "an attorney's line names the absent person, without a description" with scenarios {
-  with_quay(attorney, "", () => {
+  with_deal(attorney_deal(), () => {
     expect run_command("show deal.json advice") == CommandResult {
       stdout: """
         Quay Fund LP,
@@ -502,7 +528,7 @@ test "an attorney's line names the absent person, without a description" with sc
 }
 
 test "people who are back sign for themselves" with scenarios {
-  with_quay(attorney.replace("2027-03-01", "2027-03-06"), "", () => {
+  with_deal(signed_on(march(6), attorney_deal()), () => {
     expect run_command("check deal.json") == CommandResult {
       stdout: """
         Project Quay, to be signed on 2027-03-06
@@ -525,7 +551,7 @@ test "people who are back sign for themselves" with scenarios {
 }
 
 test "the attorney is the signer in the list of returns" with scenarios {
-  with_quay(attorney, "advice/dana/7bb86543 cy\nadvice/fund/c1942cad bo\n", () => {
+  with_deal(attorney_deal(), "advice/dana/7bb86543 cy\nadvice/fund/c1942cad bo\n", () => {
     expect run_command("status deal.json --returned back.txt") == CommandResult {
       exit_code: 1,
       stdout: """
@@ -553,7 +579,9 @@ test "the attorney is the signer in the list of returns" with scenarios {
 }
 
 test "a company can't be an attorney" with scenarios {
-  with_quay(attorney.replace(`"attorney": "cy"},`, `"attorney": "gp"},`), "", () => {
+  var deal = attorney_deal()
+  deal.people["bo"].attorney = "gp"
+  with_deal(deal, () => {
     expect run_command("check deal.json") == CommandResult {
       exit_code: 2,
       stderr: "packets: deal.json: people.bo.attorney: must be another person's id\n",
@@ -562,36 +590,34 @@ test "a company can't be an attorney" with scenarios {
 }
 
 test "an attorney's sheets are kept once the absent people are back" with scenarios {
-  with_quay(
-    attorney.replace("2027-03-01", "2027-03-06"),
-    "advice/fund/c1942cad cy\nadvice/dana/7bb86543 cy\n",
-    () => {
-      expect run_command("status deal.json --returned back.txt") == CommandResult {
-        exit_code: 1,
-        stdout: """
-          Project Quay, to be signed on 2027-03-06
+  back = "advice/fund/c1942cad cy\nadvice/dana/7bb86543 cy\n"
+  with_deal(signed_on(march(6), attorney_deal()), back, () => {
+    expect run_command("status deal.json --returned back.txt") == CommandResult {
+      exit_code: 1,
+      stdout: """
+        Project Quay, to be signed on 2027-03-06
 
-          Loan Agreement: 0 of 1 signed
-          Promissory Note: 0 of 1 signed
-          Advisory Agreement: complete
+        Loan Agreement: 0 of 1 signed
+        Promissory Note: 0 of 1 signed
+        Advisory Agreement: complete
 
-          Awaited from Ann Lee
-            loan/fund/9c1dbfd5 ann
+        Awaited from Ann Lee
+          loan/fund/9c1dbfd5 ann
 
-          Awaited from Bo Marsh
-            note/fund/d7c545ad bo
+        Awaited from Bo Marsh
+          note/fund/d7c545ad bo
 
-          Documents complete: 1 of 3.
+        Documents complete: 1 of 3.
 
-          """,
-      }
-    },
-  )
+        """,
+    }
+  })
 }
 
 test "an attorney's sheet doesn't count once the deal stops naming them" with scenarios {
-  deal = attorney.replace("2027-03-01", "2027-03-06").replace(`, "attorney": "cy"}` + "\n", "}\n")
-  with_quay(deal, "advice/fund/c1942cad cy\nadvice/dana/7bb86543 cy\n", () => {
+  var deal = signed_on(march(6), attorney_deal())
+  deal.people["dana"].attorney = none
+  with_deal(deal, "advice/fund/c1942cad cy\nadvice/dana/7bb86543 cy\n", () => {
     expect run_command("status deal.json --returned back.txt") == CommandResult {
       exit_code: 1,
       stdout: """
@@ -621,8 +647,10 @@ test "an attorney's sheet doesn't count once the deal stops naming them" with sc
 }
 
 test "a hold says when the attorney is away too" with scenarios {
-  deal = attorney.replace(`"Cy Park"`, `"Cy Park", "away": [{}], "attorney": "ann"`)
-  with_quay(deal, "", () => {
+  var deal = attorney_deal()
+  deal.people["cy"].away = [Period {}]
+  deal.people["cy"].attorney = "ann"
+  with_deal(deal, () => {
     expect run_command("check deal.json") == CommandResult {
       exit_code: 1,
       stdout: """
@@ -650,17 +678,23 @@ test "a hold says when the attorney is away too" with scenarios {
 }
 
 test "a value of 900.000 is refused, and not read as nine hundred" with scenarios {
-  with_quay(attorney.replace("900000", "900.000"), "", () => {
+  var deal = attorney_deal()
+  deal.documents["loan"].value = respelled
+  text = spelled_as("900.000", deal)
+  line_number = text.cut_text("900.000").0.lines().size
+  with_deal_file(text, () => {
     expect run_command("check deal.json") == CommandResult {
       exit_code: 2,
-      stderr: "packets: deal.json: line 31: documents.loan.value: "
+      stderr: "packets: deal.json: line {line_number}: documents.loan.value: "
         + "must have at most 2 digits after the point\n",
     }
   })
 }
 
 test "a threshold of 5.000 is refused in quotes too" with scenarios {
-  with_quay(harbor.replace("5000000}", `"5.000"}`), "", () => {
+  var deal = harbor_deal()
+  deal.companies["bank"].two_signatures[0].above = respelled
+  with_deal_file(spelled_as(`"5.000"`, deal), () => {
     refused = run_command("check deal.json")
     expect refused.exit_code == 2 and refused.stdout == ""
     expect refused.stderr.contains("companies.bank.two_signatures[0].above: must have at most 2")
@@ -668,11 +702,12 @@ test "a threshold of 5.000 is refused in quotes too" with scenarios {
 }
 
 test "amounts with two digits after the point are read to the cent" with scenarios {
-  deal = attorney
-    .replace("900000", "900.00")
-    .replace(`"up_to": 500000`, `"up_to": 500000.00`)
-    .replace(`"value": 500000`, `"value": 500000.10`)
-  with_quay(deal, "", () => {
+  var deal = attorney_deal()
+  deal.documents["loan"].value = 900
+  deal.documents["note"].value = 500000.10
+  text = json.encode(deal)
+  expect ["900.00", "500000.00", "500000.10"].all(amount => text.contains(amount))
+  with_deal_file(text, () => {
     expect run_command("check deal.json") == CommandResult {
       stdout: """
         Project Quay, to be signed on 2027-03-01
@@ -695,8 +730,12 @@ test "amounts with two digits after the point are read to the cent" with scenari
 }
 
 test "a director who's entered again in capitals can't give both signatures" with scenarios {
-  (first, second) = each(("Ayşe Yılmaz", "AYŞE YILMAZ"), ("Νίκος Παππάς", "ΝΙΚΟΣ ΠΑΠΠΑΣ"))
-  with_quay(harbor.replace("Émile Roux", first).replace("Farah Khan", second), "", () => {
+  (first, second): (Phrase, Phrase) =
+    each(("Ayşe Yılmaz", "AYŞE YILMAZ"), ("Νίκος Παππάς", "ΝΙΚΟΣ ΠΑΠΠΑΣ"))
+  var deal = harbor_deal()
+  deal.people["emile"].name = first
+  deal.people["farah"].name = second
+  with_deal(deal, () => {
     expect run_command("check deal.json") == CommandResult {
       exit_code: 2,
       stderr: "packets: deal.json: people.emile, people.farah: these have the same name, "
@@ -706,21 +745,23 @@ test "a director who's entered again in capitals can't give both signatures" wit
 }
 
 test "namesakes with their own descriptions are printed as they were typed" with scenarios {
-  deal = harbor
-    .replace("Émile Roux", `Émile Roy", "description": "of Lyon`)
-    .replace("Farah Khan", `Emile Roy", "description": "of Leeds`)
-  with_quay(deal, "", () => {
+  var deal = harbor_deal()
+  deal.people["emile"] = Person { name: "Émile Roy", description: "of Lyon" }
+  deal.people["farah"] = Person { name: "Emile Roy", description: "of Leeds" }
+  with_deal(deal, () => {
     checked = run_command("check deal.json")
     expect checked.exit_code == 0 and checked.stdout.contains("Agent: Émile Roy and Emile Roy\n")
   })
 }
 
 test "the checklist doesn't disown sheets that were signed before an absence ended" with scenarios {
-  with_tool(() => {
-    awaited = run_command("status harbor.json").stdout
+  with_deal(harbor_deal(), () => {
+    awaited = run_command("status deal.json").stdout
     signed = awaited.lines().filter(line => line.contains("/holdings/"))
     write_file("back.txt", signed.join("\n"))
-    write_file("later.json", harbor.replace("2027-03-05", "2027-02-21"))
+    var later = harbor_deal()
+    later.people["bo"].away[0].until = time.Date.of(2027, 2, 21)
+    write_file("later.json", json.encode(later))
     expect run_command("build later.json --out closing").exit_code == 0
 
     checklist = read_file("closing/checklist.html") else panic("it was built")
@@ -735,7 +776,7 @@ test "the checklist doesn't disown sheets that were signed before an absence end
 }
 
 test "a second list of returns is refused, and doesn't replace the first" with scenarios {
-  with_quay(attorney, "", () => {
+  with_deal(attorney_deal(), () => {
     write_file("monday.txt", "loan/fund/9c1dbfd5 ann\nnote/fund/94f6128f cy\n")
     write_file("tuesday.txt", "advice/fund/c1942cad cy\nadvice/dana/7bb86543 cy\n")
     refused = run_command("status deal.json --returned monday.txt --returned tuesday.txt")
@@ -744,23 +785,23 @@ test "a second list of returns is refused, and doesn't replace the first" with s
 }
 
 test "a repeated option is refused, however it's spelled or placed" with scenarios {
-  with_tool(() => {
+  with_deal(harbor_deal(), () => {
     write_file("one.txt", "")
     write_file("two.txt", "")
     var cases = List<(Text, Text)>()
     for first in ["--returned one.txt", "--returned=one.txt"] {
       for second in ["--returned two.txt", "--returned=two.txt", first] {
         for command in ["check", "show", "status", "build --out one"] {
-          cases.push(("--returned", "{first} {second} {command} harbor.json"))
-          cases.push(("--returned", "{first} {command} harbor.json {second}"))
-          cases.push(("--returned", "{command} {first} harbor.json {second}"))
+          cases.push(("--returned", "{first} {second} {command} deal.json"))
+          cases.push(("--returned", "{first} {command} deal.json {second}"))
+          cases.push(("--returned", "{command} {first} deal.json {second}"))
         }
       }
     }
 
     for first in ["--out one", "--out=one", "-o one", "-oone"] {
       for second in ["--out two", "--out=two", "-o two", "-otwo", first] {
-        cases.push(("--out", "build {first} harbor.json {second}"))
+        cases.push(("--out", "build {first} deal.json {second}"))
       }
     }
 
@@ -774,7 +815,7 @@ test "a repeated option is refused, however it's spelled or placed" with scenari
 }
 
 test "a list whose lines end in a bare CR isn't taken for one long comment" with scenarios {
-  with_quay(attorney, "# Monday\rloan/fund/9c1dbfd5 ann\r", () => {
+  with_deal(attorney_deal(), "# Monday\rloan/fund/9c1dbfd5 ann\r", () => {
     expect run_command("status deal.json --returned back.txt") == CommandResult {
       exit_code: 2,
       stderr: "packets: back.txt: line 1: a comment runs on into the next line, "
@@ -784,7 +825,7 @@ test "a list whose lines end in a bare CR isn't taken for one long comment" with
 }
 
 // Three layers of companies that each need two signatures, over the same nine directors.
-fn tiered_deal() -> Text {
+fn tiered_deal() -> Deal {
   directors = List<Id>.filled_by(9, n => "p{n + 1}")
   var deal = deal_with([("c1", two_of(["c2", "c3"])), ("c2", two_of(["c4", "c5"]))])
   deal.companies["c3"] = two_of(["c6", "c7"])
@@ -805,12 +846,12 @@ fn tiered_deal() -> Text {
     ),
   ])
 
-  json.encode(deal)
+  deal
 }
 
 test "a reference with too many ways to check is reported, and changes nothing" with scenarios {
   back = List<Text>.filled_by(8, n => "loan/c1/9e0fba5f p{n + 1}")
-  with_quay(tiered_deal(), back.join("\n"), () => {
+  with_deal(tiered_deal(), back.join("\n"), () => {
     expect run_command("check deal.json --returned back.txt") == CommandResult {
       stdout: """
         Project Tier, to be signed on 2027-03-01
