@@ -5,7 +5,11 @@ import server/scenarios
 
 const harbor_file: [u8] = embed "../examples/harbor.json"
 const attorney_file: [u8] = embed "../examples/attorney.json"
-const lending_file: [u8] = embed "../examples/quay.json"
+
+// A deal for tests alone, whose preferred signers change on March 6. It shares its name with the
+// attorney's example, and can't be renamed: the tests hold references that earlier versions gave
+// it.
+const lending_file: [u8] = embed "lending_deal.json"
 
 fn parse_deal(file: [u8]) -> Deal {
   deal_file.parse(file.utf8_lossy()) catch e { panic("{e.lines.join("\n")}") }
