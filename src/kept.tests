@@ -195,6 +195,17 @@ test "with no work allowed, only the preferred block's sheets count" {
   expect page.back == ["ann"] and page.unchecked == [bob.cut(' ').0]
 }
 
+// The count is what the program gave when this was written. Another would change which sheets
+// count.
+test "a search gives up at an exact step" {
+  var b = run_by(["xan", "bob"])
+  b.signers[1].may_sign = ["lease", "loan", "note"]
+  deal = deal_with_attorney([("a", two_of(["ann", "b", "c"])), ("b", b), ("c", run_by(["a"]))])
+  back = returns.parse("note/a/00000000 ann\nnote/a/00000000 bob")
+  expect all_pages(deal, back, step_limit: 561)[0].unchecked == ["note/a/00000000"]
+  expect all_pages(deal, back, step_limit: 562)[0].unchecked.is_empty()
+}
+
 test "each reference has the whole limit to itself" {
   ids = List<Id>.filled_by(7, n => "c{n}")
   tangle = ids.map(id => (id, run_by(ids + ["ann", "bob"])))

@@ -2,6 +2,8 @@
 import json
 import time
 import server/scenarios
+import ./deal { Company, Document, Id, Party, Person, Phrase }
+import ./samples { march }
 
 const harbor_file: [u8] = embed "../examples/harbor.json"
 const attorney_file: [u8] = embed "../examples/attorney.json"
@@ -24,6 +26,28 @@ pub fn held_deal() -> Deal {
   var deal = harbor_deal()
   deal.companies["bank"].signers[1].term.until = time.Date.of(2026, 12, 31)
   deal
+}
+
+// A deal with three people and no documents yet. Each company comes with its id and its name.
+pub fn elm_deal(companies: [(Id, Phrase, Company)]) -> Deal {
+  Deal {
+    name: "Project Elm",
+    signing_date: march(1),
+    kinds: ["finance"],
+    people: Map.of_pairs([
+      ("ann", Person { name: "Ann Lee" }),
+      ("bo", Person { name: "Bo Marsh" }),
+      ("cy", Person { name: "Cy Park" }),
+    ]),
+    companies: Map.of(companies, ((id, name, company)) => (id, Company { ..company, name })),
+    documents: Map(),
+  }
+}
+
+// A document with no value, in which each party has one role.
+pub fn finance_document(title: Phrase, roles: [(Id, Phrase)]) -> Document {
+  parties = roles.map(((party, role)) => Party { party, roles: [role] })
+  Document { title, kind: "finance", parties }
 }
 
 pub fn signed_on(date: time.Date, take deal: Deal) -> Deal { Deal { ..deal, signing_date: date } }

@@ -2,9 +2,10 @@
 import json
 import time
 import server/scenarios {
-  CommandResult, check_all_or_nothing, check_concurrent, read_file, run_command, write_file,
+  CommandResult, check_all_or_nothing, check_concurrent, main_host, read_file, run_command,
+  write_file,
 }
-import ./main { harbor_deal, held_deal, with_deal }
+import ./main { attorney_deal, harbor_deal, held_deal, with_deal }
 
 test "build writes a packet for each signer, and the checklist" with scenarios {
   with_deal(harbor_deal(), () => {
@@ -70,14 +71,17 @@ test "the checklist doesn't disown sheets that were signed before an absence end
 }
 
 test "build leaves alone a folder that has files in it" with scenarios {
-  with_deal(harbor_deal(), () => {
-    write_file("closing/signed.pdf", "scan")
+  with_deal(each(harbor_deal(), attorney_deal()), () => {
+    write_file("closing/signed.txt", "A signed page.\n")
     expect run_command("build deal.json --out closing") == CommandResult {
       exit_code: 3,
       stderr: "packets: can't write the --out folder: it already exists, so name a new or empty one\n",
     }
 
-    expect read_file("closing/signed.pdf") == "scan" and read_file("closing/checklist.html") is none
+    expect read_file("closing/signed.txt") == "A signed page.\n"
+    main_host().edit_disk(disk => {
+      expect disk.files.keys().filter(path => path.contains("closing")) == ["closing/signed.txt"]
+    })
   })
 }
 

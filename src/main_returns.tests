@@ -1,8 +1,8 @@
 // Which returned sheets count, and what `status` says of the others.
 import server/scenarios { CommandResult, run_command, write_file }
-import ./deal { Deal, Document, Id, Party, Period, Person }
-import ./main { lending_deal, signed_on, with_deal }
-import ./samples { deal_with, march, two_of }
+import ./deal { Company, Deal, Id, Period, Person, Phrase }
+import ./main { attorney_deal, elm_deal, finance_document, lending_deal, signed_on, with_deal }
+import ./samples { march, two_of }
 
 test "without a list, status awaits every sheet" with scenarios {
   with_deal(lending_deal(), () => {
@@ -224,28 +224,95 @@ test "a pair is kept though it was reordered, one would do, and the one who sign
   })
 }
 
+test "no signed sheet counts once the deal is renamed" with scenarios {
+  back = """
+    loan/fund/9c1dbfd5 ann
+    note/fund/94f6128f cy
+    advice/fund/c1942cad cy
+    advice/dana/7bb86543 cy
+    """
+
+  with_deal(Deal { ..attorney_deal(), name: "Project Key" }, back, () => {
+    expect run_command("status deal.json --returned back.txt") == CommandResult {
+      exit_code: 1,
+      stdout: """
+        Project Key, to be signed on 2027-03-01
+
+        Loan Agreement: 0 of 1 signed
+        Promissory Note: 0 of 1 signed
+        Advisory Agreement: 0 of 2 signed
+
+        Awaited from Ann Lee
+          loan/fund/691f1de1 ann
+
+        Awaited from Cy Park
+          note/fund/cdacb9ff cy
+          advice/fund/e1a47949 cy
+          advice/dana/c3707213 cy
+
+        Not counted
+          line 1: loan/fund/9c1dbfd5 ann (another draft)
+          line 2: note/fund/94f6128f cy (another draft)
+          line 3: advice/fund/c1942cad cy (another draft)
+          line 4: advice/dana/7bb86543 cy (another draft)
+
+        Documents complete: 0 of 3.
+
+        """,
+    }
+  })
+}
+
+test "a page of three lines is held up when its first signer leaves, until another sheet is back"
+    with scenarios {
+  var deal = elm_deal([
+    ("ash", "Ash Ltd", two_of(["ann", "birch"])),
+    ("birch", "Birch Ltd", two_of(["bo", "cy"])),
+  ])
+  deal.people["ann"].away = [Period {}]
+  deal.documents["loan"] = finance_document("Loan Agreement", [("ash", "Borrower")])
+  deal.documents["note"] = finance_document("Promissory Note", [("ash", "Maker")])
+  back = """
+    loan/ash/7752f3ef ann
+    note/ash/2e31ab19 ann
+    note/ash/2e31ab19 bo
+    """
+
+  with_deal(deal, back, () => {
+    expect run_command("status deal.json --returned back.txt") == CommandResult {
+      exit_code: 1,
+      stdout: """
+        Project Elm, to be signed on 2027-03-01
+
+        Loan Agreement: 0 of 1 signed, 1 held up
+        Promissory Note: 0 of 1 signed
+
+        Awaited from Cy Park
+          note/ash/2e31ab19 cy
+
+        Not counted
+          line 1: loan/ash/7752f3ef ann (held up)
+
+        Documents complete: 0 of 2.
+
+        """,
+    }
+  })
+}
+
 // Three layers of companies that each need two signatures, over the same nine directors.
 fn tiered_deal() -> Deal {
   directors = List<Id>.filled_by(9, n => "p{n + 1}")
-  var deal = deal_with([("c1", two_of(["c2", "c3"])), ("c2", two_of(["c4", "c5"]))])
-  deal.companies["c3"] = two_of(["c6", "c7"])
-  for n in 4..=7 { deal.companies["c{n}"] = two_of(directors) }
-  for id, edit company in deal.companies { company.name = "Tier {id[1..]} Ltd" }
-  deal.people = Map.of(directors, id => (id, Person { name: "Director {id[1..]}" }))
-  deal.name = "Project Tier"
-  deal.signing_date = march(1)
-  deal.kinds = ["finance"]
-  deal.documents = Map.of_pairs([
-    (
-      "loan",
-      Document {
-        title: "Amended Loan Agreement",
-        kind: "finance",
-        parties: [Party { party: "c1", roles: ["Borrower"] }],
-      },
-    ),
-  ])
+  var companies: List<(Id, Phrase, Company)> = [
+    ("c1", "Tier 1 Ltd", two_of(["c2", "c3"])),
+    ("c2", "Tier 2 Ltd", two_of(["c4", "c5"])),
+    ("c3", "Tier 3 Ltd", two_of(["c6", "c7"])),
+  ]
 
+  for n in 4..=7 { companies.push(("c{n}", "Tier {n} Ltd", two_of(directors))) }
+  var deal = Deal { ..elm_deal(companies), name: "Project Tier" }
+  deal.people = Map.of(directors, id => (id, Person { name: "Director {id[1..]}" }))
+  deal.documents["loan"] = finance_document("Amended Loan Agreement", [("c1", "Borrower")])
   deal
 }
 
@@ -269,7 +336,14 @@ test "a reference with too many ways to check is reported, and changes nothing" 
       report.add("  line {at + 1}: {line} (too many ways to check)\n")
     }
 
-    unlisted = run_command("status deal.json").stdout
+    var unlisted =
+      "Project Tier, to be signed on 2027-03-01\n\nAmended Loan Agreement: 0 of 1 signed\n\n"
+    for n in 1..=8 {
+      unlisted.add("Awaited from Director {n}\n  loan/c1/bb694506 p{n}\n\n")
+    }
+
+    unlisted.add("Documents complete: 0 of 1.\n")
+    expect run_command("status deal.json").stdout == unlisted
     expect run_command("status deal.json --returned back.txt") == CommandResult {
       exit_code: 1,
       stdout: unlisted.replace("Documents complete", "{report}\nDocuments complete"),
