@@ -6,6 +6,7 @@ import ./chain {
 }
 import ./deal { Authority, Company, Deal, Id, Phrase, everything, is_known }
 import ./returns { Returns, is_listed }
+import ./sets
 import ./wording { word_block }
 
 // The work that one search may do. A step is trying two ways to sign as a pair, and a link takes
@@ -192,6 +193,10 @@ fn Recall.chains(self, id: Id, path: [Id], edit work: Work) -> List<Chain> {
   }
 
   company = @deal.companies[id]
+
+  // A record's `may_sign` is read through here, and copied into each link below. It may list
+  // hundreds of documents, so without charging for each word, the limit wouldn't bound the search's
+  // time or memory.
   work.spend(steps_per_link * company.signers.sum(record => record.may_sign.size))
   known_dead_ends = work.dead_ends.size
   below = path + [id]
@@ -218,9 +223,7 @@ fn Recall.chains(self, id: Id, path: [Id], edit work: Work) -> List<Chain> {
     work.dead_ends.add(id)
   } else {
     // A company below this one may have failed only because it led back here.
-    while work.dead_ends.size > known_dead_ends {
-      work.dead_ends.swap_remove(work.dead_ends.key_at(work.dead_ends.size - 1))
-    }
+    sets.truncate(edit work.dead_ends, known_dead_ends)
   }
 
   found

@@ -8,6 +8,7 @@ import ./chain {
   Chain, Link, cannot_sign, involves, is_empowered, is_named, is_sound, share_nobody,
 }
 import ./deal { Authority, Company, Deal, Id, Person, is_coherent, is_known }
+import ./sets
 
 // The searches that have failed, which aren't tried again. Each is a company and the people that it
 // had to do without. They only hold for one occasion.
@@ -18,12 +19,6 @@ pub fn DeadEnds.new() -> DeadEnds { DeadEnds {} }
 // Each of the searches really has no answer on this occasion.
 pub spec fn DeadEnds.are_true(self, deal: Deal, occasion: Occasion) -> Bool {
   Search { deal, occasion, path: [] }.can_trust(self)
-}
-
-fn DeadEnds.truncate(edit self, size: Size) {
-  claim @searches.keys() == (old @searches).keys().first_items(size)
-
-  while @searches.size > size { @searches.swap_remove(@searches.key_at(@searches.size - 1)) }
 }
 
 // What stays the same while one company's signers are tried.
@@ -80,7 +75,7 @@ fn Search.sign(self, id: Id, barred: [Id], edit dead_ends: DeadEnds) -> Chain? {
     dead_ends.searches.add(attempt)
   } else {
     // A company below this one may have failed only because it led back here.
-    dead_ends.truncate(known_dead_ends)
+    sets.truncate(edit dead_ends.searches, known_dead_ends)
   }
 
   found
