@@ -177,8 +177,8 @@ fn would_release(cure: Cure, slot: Slot, returned: Returns, given_up: GivenUp) -
     return false
   }
 
-  var too_long = copy given_up
-  slot.kept_block(none, returned, edit too_long, cure) is not none
+  var still_given_up = copy given_up
+  slot.kept_block(none, returned, edit still_given_up, cure) is not none
 }
 
 // A thorough explanation goes on to every company that the usable records lead to.

@@ -335,7 +335,7 @@ test "a hold names a cure that would release the page, even if the search gives 
 
   deal.companies["b"].signers[0].up_to = 999
   page = all_pages(deal, back, step_limit: 1000)[0]
-  expect page.unchecked == [reference]
+  expect page.given_up == [reference]
   expect page.status is :held(lines)
     and lines.has("Ann, Director of B LLC, has a limit below this document's value")
 }

@@ -23,9 +23,14 @@ pub data Slot {
   step_limit: Size = max_steps,
 }
 
-// The references that had too many ways to check, each with the number of missing sheets that its
-// search was allowing for.
-pub type GivenUp = Map<Text, Int>
+// How many of a block's sheets a search allows to be missing.
+pub table Missing | count: Int {
+  no_sheet        | 0
+  one_sheet       | 1
+}
+
+// The references that were given up on, each with what its search allowed to be missing.
+pub type GivenUp = Map<Text, Missing>
 
 pub spec fn Slot.is_in_the_deal(self) -> Bool {
   is_known(@party, @deal) and @deal.documents.has(@occasion.document_id)
@@ -67,8 +72,8 @@ spec fn is_nearly_signed(people: [Id], reference: Str, returned: Returns) -> Boo
 }
 
 // None of these references will be searched for again, and none is the preferred one.
-spec fn is_settled(given_up: GivenUp, missing: Int, preferred: Text?) -> Bool {
-  every reference, too_many in given_up { too_many <= missing and preferred != reference }
+spec fn is_settled(given_up: GivenUp, count: Int, preferred: Text?) -> Bool {
+  every reference, allowed in given_up { allowed.count <= count and preferred != reference }
 }
 
 // `preferred` is the block that the page would have if nothing were back. With a cure, this returns
@@ -102,27 +107,24 @@ pub fn Slot.kept_block(
   preferred_reference = preferred.map(chain => @reference(chain))
 
   // A block with nothing missing comes first, and then the one whose reference is latest.
-  for missing in 0..=1 {
-    invariant if (old given_up).is_empty() { is_settled(given_up, missing, preferred_reference) }
+  for count, missing in Missing.all {
+    invariant if (old given_up).is_empty() { is_settled(given_up, count, preferred_reference) }
 
     for reference in references {
-      invariant if (old given_up).is_empty() { is_settled(given_up, missing, preferred_reference) }
+      invariant if (old given_up).is_empty() { is_settled(given_up, count, preferred_reference) }
 
-      if given_up.get(reference) is some(too_many) and missing >= too_many { continue }
+      if given_up.get(reference) is some(allowed) and allowed.count <= missing.count { continue }
 
       // Most sheets are of the preferred block, and those need no search.
       candidates: List<Chain> = if preferred is some(chain) and preferred_reference == reference {
         [copy chain]
       } else {
         var work = Work { steps_left: @step_limit }
-        Recall {
-          deal: @deal,
-          occasion: @occasion,
-          returned,
-          reference,
-          may_lack_one: missing == 1,
-          cure,
-        }.chains(@party, [], edit work) catch TooManyWays {} {
+        Recall { deal: @deal, occasion: @occasion, returned, reference, missing, cure }.chains(
+          @party,
+          [],
+          edit work,
+        ) catch GaveUp {} {
           given_up[reference] = missing
           continue
         }
@@ -131,7 +133,7 @@ pub fn Slot.kept_block(
       for chain in candidates {
         people = chain.people()
         back = people.count(person => returned.has(reference, person))
-        if back > 0 and back + missing == people.size and @reference(chain) == reference {
+        if back > 0 and back + missing.count == people.size and @reference(chain) == reference {
           return chain
         }
       }
@@ -147,16 +149,16 @@ data Recall {
   occasion: read Occasion,
   returned: read Returns,
   reference: Str,
-  may_lack_one: Bool,  // One signer needn't be listed with the reference, if they aren't away.
+  missing: Missing,
   cure: read Cure?,
 }
 
 // The dead ends are companies that have been found to have no way to sign.
 data Work { steps_left: Size, dead_ends: Set<Id> = Set() }
-data TooManyWays {}
+data GaveUp {}
 
 fn Work.spend(edit self, steps: Int) {
-  @steps_left = Size.of(@steps_left - steps) else fail TooManyWays {}
+  @steps_left = Size.of(@steps_left - steps) else fail GaveUp {}
 }
 
 spec fn Recall.allows(self, chain: Chain, id: Id, path: [Id]) -> Bool {
@@ -233,7 +235,7 @@ fn Recall.chains(self, id: Id, path: [Id], edit work: Work) -> List<Chain> {
 fn Recall.can_sign(self, id: Id) -> Bool {
   is_free = is_available(@deal.people[id], @occasion.date)
     or (@cure is some(:absence(ended)) and ended == id)
-  @returned.has(@reference, id) or (@may_lack_one and is_free)
+  @returned.has(@reference, id) or (@missing is :one_sheet and is_free)
 }
 
 // Pairs the links in both orders, even where one would do. One side has to have all its sheets

@@ -176,9 +176,9 @@ test "wherever the search gives up, a page is as if those lines weren't listed" 
   deal = varied_deals(seed, 1)[0]
   back = draw_returns(deal, seed)
   pages = all_pages(deal, as_returns(back), step_limit: rng.below(1000))
-  unchecked = pages.flat_map(page => page.unchecked)
-  rest = back.filter(((reference, _)) => not unchecked.has(reference))
-  expect model_pages(deal).all(preferred => not unchecked.has(preferred.reference))
+  given_up = pages.flat_map(page => page.given_up)
+  rest = back.filter(((reference, _)) => not given_up.has(reference))
+  expect model_pages(deal).all(preferred => not given_up.has(preferred.reference))
   for at, expected in model_pages(deal, rest) {
     expect (word_page(deal, pages[at])?.reference else "") == expected.reference
     expect pages[at].back == expected.lines
@@ -192,7 +192,7 @@ test "with no work allowed, only the preferred block's sheets count" {
   bob = sheets(["bob"], [("a", run_by(["bob"]))])
   deal = deal_with([("a", run_by(["ann", "bob"]))])
   page = all_pages(deal, returns.parse(ann + bob), step_limit: 0)[0]
-  expect page.back == ["ann"] and page.unchecked == [bob.cut(' ').0]
+  expect page.back == ["ann"] and page.given_up == [bob.cut(' ').0]
 }
 
 // The count is what the program gave when this was written. Another would change which sheets
@@ -202,8 +202,8 @@ test "a search gives up at an exact step" {
   b.signers[1].may_sign = ["lease", "loan", "note"]
   deal = deal_with_attorney([("a", two_of(["ann", "b", "c"])), ("b", b), ("c", run_by(["a"]))])
   back = returns.parse("note/a/00000000 ann\nnote/a/00000000 bob")
-  expect all_pages(deal, back, step_limit: 561)[0].unchecked == ["note/a/00000000"]
-  expect all_pages(deal, back, step_limit: 562)[0].unchecked.is_empty()
+  expect all_pages(deal, back, step_limit: 561)[0].given_up == ["note/a/00000000"]
+  expect all_pages(deal, back, step_limit: 562)[0].given_up.is_empty()
 }
 
 test "each reference has the whole limit to itself" {
@@ -213,7 +213,7 @@ test "each reference has the whole limit to itself" {
   stale = "note/a/00000000 ann\nnote/a/00000000 bob\n"
   back = returns.parse(sheets(["zoe"], [("a", run_by(["zoe"]))]) + stale)
   page = all_pages(deal, back, step_limit: 10_000)[0]
-  expect page.back == ["zoe"] and page.unchecked == ["note/a/00000000"]
+  expect page.back == ["zoe"] and page.given_up == ["note/a/00000000"]
 }
 
 test "once the awaited sheets come back, nobody is asked for any more" (seed: u64) {
@@ -252,5 +252,5 @@ test "the search doesn't give up on fifty signers who all have the same attorney
   }
 
   back = returns.parse("note/a/00000000 cy")
-  expect all_pages(deal, back)[0].unchecked.is_empty()
+  expect all_pages(deal, back)[0].given_up.is_empty()
 }

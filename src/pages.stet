@@ -15,8 +15,8 @@ pub data Page {
   party: Id,
   roles: List<Phrase>,
   status: Status,
-  back: List<Id>,              // The signers whose sheets of this block have come back.
-  unchecked: List<Text> = [],  // The returned references that had too many ways to check.
+  back: List<Id>,             // The signers whose sheets of this block have come back.
+  given_up: List<Text> = [],  // The returned references that were given up on.
 }
 
 pub type Status = ready(Chain) | held(reasons: List<Text>)
@@ -99,8 +99,8 @@ pub spec fn matches_the_list(page: Page, deal: Deal, returned: Returns) -> Bool 
 }
 
 // A reference that was given up on isn't the page's, so none of its lines count.
-spec fn has_checked_reference(page: Page, deal: Deal) -> Bool {
-  not (word_page(deal, page) is some(wording) and page.unchecked.has(wording.reference))
+spec fn is_not_given_up(page: Page, deal: Deal) -> Bool {
+  not (word_page(deal, page) is some(wording) and page.given_up.has(wording.reference))
 }
 
 // Returns the pages in the order of the documents, and then of their parties.
@@ -116,13 +116,13 @@ pub fn all_pages(
   }
 
   claim every page in result { matches_the_list(page, deal, returned) }
-  claim every page in result { has_checked_reference(page, deal) }
+  claim every page in result { is_not_given_up(page, deal) }
 
   var pages = List<Page>()
   for id, _ in deal.documents {
     invariant every page in pages { is_right(page, deal) and not _rest.has(page.document) }
     invariant every page in pages { matches_the_list(page, deal, returned) }
-    invariant every page in pages { has_checked_reference(page, deal) }
+    invariant every page in pages { is_not_given_up(page, deal) }
     invariant every done, document in deal.documents {
       _rest.has(done)
         or every entry in document.parties { page_count(pages, done, entry.party) == 1 }
@@ -139,7 +139,7 @@ fn document_pages(deal: Deal, id: Id, returned: Returns, step_limit: Size) -> Li
   proved require is_coherent(deal)
   claim every page in result { page.document == id and is_right(page, deal) }
   claim every page in result { matches_the_list(page, deal, returned) }
-  claim every page in result { has_checked_reference(page, deal) }
+  claim every page in result { is_not_given_up(page, deal) }
   claim every entry in deal.documents[id].parties { page_count(result, id, entry.party) == 1 }
 
   document = deal.documents[id]
@@ -154,7 +154,7 @@ fn document_pages(deal: Deal, id: Id, returned: Returns, step_limit: Size) -> Li
     }
 
     invariant every page in pages { matches_the_list(page, deal, returned) }
-    invariant every page in pages { has_checked_reference(page, deal) }
+    invariant every page in pages { is_not_given_up(page, deal) }
     invariant every done, _ in by_party { _rest.has(done) or page_count(pages, id, done) == 1 }
 
     pages.push(fill(Slot { deal, occasion, party, roles, step_limit }, returned, edit dead_ends))
@@ -172,7 +172,7 @@ fn fill(slot: Slot, returned: Returns, edit dead_ends: DeadEnds) -> Page {
     and result.roles == slot.roles
   claim is_right_status(result, slot.deal, slot.occasion)
   claim matches_the_list(result, slot.deal, returned)
-  claim has_checked_reference(result, slot.deal)
+  claim is_not_given_up(result, slot.deal)
 
   preferred = find_chain(slot.deal, slot.occasion, slot.party, edit dead_ends)
   var given_up: GivenUp = Map()
@@ -188,7 +188,7 @@ fn fill(slot: Slot, returned: Returns, edit dead_ends: DeadEnds) -> Page {
     roles: slot.roles,
     status,
     back,
-    unchecked: given_up.keys(),
+    given_up: given_up.keys(),
   }
 }
 

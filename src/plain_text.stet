@@ -110,7 +110,7 @@ table describe(mismatch: Mismatch) -> Str {
   :no_such_page   => "no such page"
   :held_up        => "held up"
   :another_draft  => "another draft"
-  :too_many_ways  => "too many ways to check"
+  :given_up       => "too many ways to check"
   :not_its_signer => "not its signer"
 }
 

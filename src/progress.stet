@@ -12,7 +12,7 @@ pub data Progress {
   uncounted: List<(Line, Mismatch)>,
 }
 
-pub type Mismatch = no_such_page | held_up | another_draft | too_many_ways | not_its_signer
+pub type Mismatch = no_such_page | held_up | another_draft | given_up | not_its_signer
 
 // The list has the page's reference with every one of its signers.
 spec fn has_every_sheet(page: Page, deal: Deal, returned: Returns) -> Bool {
@@ -76,12 +76,12 @@ fn complete_documents(deal: Deal, pages: [Page]) -> Set<Id> {
 fn uncounted_lines(deal: Deal, pages: [Page], returned: Returns) -> List<(Line, Mismatch)> {
   // A page that's held up has no wording.
   wordings = Map.of(pages, page => ("{page.document}/{page.party}/", word_page(deal, page)))
-  unchecked = Set.of(pages.flat_map(page => page.unchecked))
+  given_up = Set.of(pages.flat_map(page => page.given_up))
   returned.lines.filter_map(line => {
     entry = wordings.get(page_prefix(line.reference)) else return (line, :no_such_page)
     wording = entry else return (line, :held_up)
     if wording.reference != line.reference {
-      return (line, if unchecked.has(line.reference) { :too_many_ways } else { :another_draft })
+      return (line, if given_up.has(line.reference) { :given_up } else { :another_draft })
     }
 
     if wording.lines.any(signed => signed.person == line.signer) {
