@@ -5,7 +5,8 @@ import ./authority {
 }
 import ./chain { Chain, Link, cannot_sign, involves, is_sound }
 import ./deal { Authority, Deal, Id, is_coherent, is_known }
-import ./kept { Cure, GivenUp, Slot }
+import ./kept { GivenUp, Slot }
+import ./recall { Cure }
 import ./returns { Returns }
 import ./search { DeadEnds, find_chain }
 

@@ -1,5 +1,6 @@
 import random
-import ./deal { Period, Person }
+import ./chain { Link }
+import ./deal { Authority, Company, Period, Person }
 import ./model { Model, model_pages }
 import ./pages { all_pages }
 import ./samples {

@@ -5,7 +5,8 @@ import ./chain {
 }
 import ./deal { Deal, Id, Party, Phrase, is_coherent }
 import ./holds
-import ./kept { GivenUp, Slot, max_steps }
+import ./kept { GivenUp, Slot }
+import ./recall { max_steps }
 import ./returns { Returns, is_listed }
 import ./search { DeadEnds, find_chain }
 import ./wording { word_page }
