@@ -159,7 +159,9 @@ pub fn explain(
       edit dead_ends,
     ) {
       cures = reason.cures(slot.deal)
-      if cures.any(cure => not named.has(cure) and would_release(cure, slot, returned, given_up)) {
+      if cures.any(
+        cure => not named.has(cure) and slot.would_keep_block(cure, returned, given_up)
+      ) {
         reasons.push(reason)
         named.extend(cures)
       }
@@ -169,17 +171,6 @@ pub fn explain(
   // No claim can say this of the sentences, so it's proved here, where they're still reasons.
   prove every reason in reasons { reason.is_true(slot.deal, slot.occasion) }
   reasons.map(reason => reason.line(slot.deal))
-}
-
-// Says whether the cure would let a held page keep a signed block. A search can be long, so this
-// leaves out those that would only end as they did without the cure.
-fn would_release(cure: Cure, slot: Slot, returned: Returns, given_up: GivenUp) -> Bool {
-  if cure is :limits(_, record) and refusal(record, slot.occasion) is none and not record.jointly {
-    return false
-  }
-
-  var still_given_up = copy given_up
-  slot.kept_block(none, returned, edit still_given_up, cure) is not none
 }
 
 // A thorough explanation goes on to every company that the usable records lead to.

@@ -5,7 +5,7 @@ import ./chain {
 }
 import ./deal { Deal, Id, Party, Phrase, is_coherent }
 import ./holds
-import ./kept { GivenUp, Slot }
+import ./kept { Kept, Slot }
 import ./recall { max_steps }
 import ./returns { Returns, is_listed }
 import ./search { DeadEnds, find_chain }
@@ -176,8 +176,8 @@ fn fill(slot: Slot, returned: Returns, edit dead_ends: DeadEnds) -> Page {
   claim is_not_given_up(result, slot.deal)
 
   preferred = find_chain(slot.deal, slot.occasion, slot.party, edit dead_ends)
-  var given_up: GivenUp = Map()
-  status: Status = match slot.kept_block(preferred, returned, edit given_up) else preferred {
+  Kept { block, given_up } = slot.kept_block(preferred, returned)
+  status: Status = match block else preferred {
     some(chain) => :ready(chain)
     none => :held(holds.explain(slot, returned, edit dead_ends, given_up))
   }
