@@ -6,7 +6,7 @@ import ./authority {
 import ./chain { Chain, Link, cannot_sign, involves, is_sound }
 import ./deal { Authority, Deal, Id, is_coherent, is_known }
 import ./kept { GivenUp, Slot }
-import ./recall { Cure }
+import ./cure { Cure }
 import ./returns { Returns }
 import ./search { DeadEnds, find_chain }
 

@@ -3,7 +3,8 @@
 import ./authority { Occasion, is_available, refusal }
 import ./chain { Chain, hands, is_allowed, is_at_hand, is_sound }
 import ./deal { Deal, Id, Phrase, is_known }
-import ./recall { Cure, GaveUp, Missing, Recall, max_steps }
+import ./cure { Cure }
+import ./recall { GaveUp, Missing, Recall, max_steps }
 import ./returns { Returns, is_listed }
 import ./wording { word_block }
 
@@ -136,7 +137,7 @@ fn Slot.candidates(
   self,
   target: Target,
   returned: Returns,
-  cure: Cure?,
+  cure: read Cure?,
   edit given_up: GivenUp,
 ) -> List<Chain> {
   Target { reference, missing } = target
@@ -148,8 +149,7 @@ fn Slot.candidates(
   }
 }
 
-// The block has the target's reference, and all of its sheets are back but those that it allows
-// for.
+// The block has the target's reference, and lacks just that many sheets.
 fn Slot.fits(self, chain: Chain, target: Target, returned: Returns) -> Bool {
   people = chain.people()
   back = people.count(person => returned.has(target.reference, person))

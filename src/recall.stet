@@ -1,6 +1,7 @@
 // Lists the blocks that a returned reference could stand for, or gives up if there are too many.
 import ./authority { Occasion, is_authorized, is_available, needs_second_signature, refusal }
 import ./chain { Chain, Link, hands, involves, is_allowed, is_at_hand, is_empowered, share_nobody }
+import ./cure { Cure, after_cure }
 import ./deal { Authority, Company, Deal, Id, Phrase, everything }
 import ./returns { Returns, is_listed }
 import ./sets
@@ -16,9 +17,6 @@ pub table Missing | count: Int {
   one_sheet       | 1
 }
 
-// One thing that the legal team could mend: end a person's absence, or lift a record's limits.
-pub type Cure = absence(person: Id) | limits(company: Id, Authority)
-
 // A search for the blocks that one reference could stand for.
 pub data Recall {
   deal: read Deal,
@@ -26,7 +24,7 @@ pub data Recall {
   returned: read Returns,
   reference: Str,
   missing: Missing,
-  cure: read Cure?,
+  cure: read Cure?,  // The search goes by the deal as it would be after this.
 }
 
 // The dead ends are companies that have been found to have no way to sign.
@@ -39,25 +37,25 @@ fn Work.spend(edit self, steps: Int) {
   @steps_left = Size.of(@steps_left - steps) else fail GaveUp {}
 }
 
-pub spec fn Recall.allows(self, chain: Chain, id: Id, path: [Id]) -> Bool {
-  is_allowed(chain, id, @deal, @occasion)
+pub spec fn Recall.allows(self, chain: Chain, id: Id, path: [Id], mended: Deal) -> Bool {
+  is_allowed(chain, id, mended, @occasion)
     and (every above in path { not involves(chain, above) })
     and every hand in hands(chain) {
-      is_listed(@returned.lines, @reference, hand) or is_at_hand(hand, @deal, @occasion)
+      is_listed(@returned.lines, @reference, hand) or is_at_hand(hand, mended, @occasion)
     }
 }
 
-spec fn Recall.allows_link(self, link: Link, id: Id, path: [Id]) -> Bool {
-  @deal.companies.get(id) is some(company)
+spec fn Recall.allows_link(self, link: Link, id: Id, path: [Id], mended: Deal) -> Bool {
+  mended.companies.get(id) is some(company)
     and not path.has(id)
     and is_empowered(link, id, company, @occasion)
-    and @allows(link.chain, link.authority.signer, path)
+    and @allows(link.chain, link.authority.signer, path, mended)
 }
 
-// Lists every block that the records allow the party, and whose signers could have these sheets.
+// Lists the blocks that the records allow the party, and whose signers can be the ones listed.
 pub fn Recall.blocks(self, party: Id, step_limit: Size) -> List<Chain> {
-  claim if succeeds and @cure is none {
-    every chain in result { @allows(chain, party, []) }
+  claim if succeeds {
+    every chain in result { @allows(chain, party, [], after_cure(@deal, @cure)) }
   }
 
   var work = Work { steps_left: step_limit }
@@ -66,8 +64,8 @@ pub fn Recall.blocks(self, party: Id, step_limit: Size) -> List<Chain> {
 
 // Lists every way for `id` to sign without the companies on the path.
 fn Recall.chains(self, id: Id, path: [Id], edit work: Work) -> List<Chain> {
-  claim if succeeds and @cure is none {
-    every chain in result { @allows(chain, id, path) }
+  claim if succeeds {
+    every chain in result { @allows(chain, id, path, after_cure(@deal, @cure)) }
   }
 
   if path.has(id) or work.dead_ends.has(id) { return [] }
@@ -92,9 +90,7 @@ fn Recall.chains(self, id: Id, path: [Id], edit work: Work) -> List<Chain> {
   below = path + [id]
   var links = List<Frozen<Link>>()
   for authority in @usable_records(id, company) {
-    invariant if @cure is none {
-      every link in links { @allows_link(link, id, path) }
-    }
+    invariant every link in links { @allows_link(link, id, path, after_cure(@deal, @cure)) }
 
     for chain in take @chains(authority.signer, below, edit work) {
       work.spend(steps_per_link * (authority.may_sign.size + chain.link_count()))
@@ -164,10 +160,9 @@ fn Recall.pairs(self, id: Id, links: [Frozen<Link>], edit work: Work) -> List<Ch
 // Lists the records that cover the occasion. Those with the same signer and title read the same on
 // a page, so it takes just one of them, and if it can, one that isn't for a joint signer.
 fn Recall.usable_records(self, id: Id, company: Company) -> List<Authority> {
-  claim if @cure is none {
-    every record in result {
-      company.signers.has(record) and is_authorized(record, @occasion)
-    }
+  proved require @deal.companies.get(id) == company
+  claim every record in result {
+    after_cure(@deal, @cure).companies[id].signers.has(record) and is_authorized(record, @occasion)
   }
 
   var by_words = Map<(Id, Phrase), Authority>()
