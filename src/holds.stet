@@ -144,168 +144,235 @@ pub fn explain(
   claim dead_ends.are_true(slot.deal, slot.occasion)
   claim not result.is_empty()
 
-  var reasons =
-    find_reasons(slot.deal, slot.occasion, slot.party, is_thorough: false, edit dead_ends)
-
-  // Nobody can stand in on a block that has the sheet of someone who's away. So a record that
-  // otherwise makes no difference may be all that keeps that block from releasing the page.
-  if slot.has_sheet_from_someone_away(returned) {
-    var named = reasons.flat_map(reason => reason.cures(slot.deal))
-    for reason in find_reasons(
-      slot.deal,
-      slot.occasion,
-      slot.party,
-      is_thorough: true,
-      edit dead_ends,
-    ) {
-      cures = reason.cures(slot.deal)
-      if cures.any(
-        cure => not named.has(cure) and slot.would_keep_block(cure, returned, given_up)
-      ) {
-        reasons.push(reason)
-        named.extend(cures)
-      }
-    }
-  }
+  reasons = find_reasons(slot, returned, given_up, edit dead_ends)
 
   // No claim can say this of the sentences, so it's proved here, where they're still reasons.
   prove every reason in reasons { reason.is_true(slot.deal, slot.occasion) }
   reasons.map(reason => reason.line(slot.deal))
 }
 
-// A thorough explanation goes on to every company that the usable records lead to.
-data Explanation { is_thorough: Bool, reasons: List<Reason> = [], companies_seen: Set<Id> = Set() }
-
 fn find_reasons(
-  deal: Deal,
-  occasion: Occasion,
-  party: Id,
-  is_thorough: Bool,
+  slot: Slot,
+  returned: Returns,
+  given_up: GivenUp,
   edit dead_ends: DeadEnds,
 ) -> List<Reason> {
-  proved require is_coherent(deal) and dead_ends.are_true(deal, occasion)
-  proved require is_known(party, deal) and cannot_sign(party, deal, occasion)
-  claim dead_ends.are_true(deal, occasion)
-  claim not result.is_empty() and every reason in result { reason.is_true(deal, occasion) }
+  proved require is_coherent(slot.deal) and dead_ends.are_true(slot.deal, slot.occasion)
+  proved require is_known(slot.party, slot.deal)
+    and cannot_sign(slot.party, slot.deal, slot.occasion)
+  claim dead_ends.are_true(slot.deal, slot.occasion)
+  claim not result.is_empty()
+    and every reason in result { reason.is_true(slot.deal, slot.occasion) }
 
-  if deal.people.has(party) {
-    proof only_absence_stops_a_person(party, deal, occasion)
-    return [:party_away(party)]
+  if slot.deal.people.has(slot.party) {
+    proof only_absence_stops_a_person(slot.party, slot.deal, slot.occasion)
+    return [:party_away(slot.party)]
   }
 
-  var explanation = Explanation { is_thorough }
-  explanation.add_company(deal, occasion, [party], is_stuck: true, edit dead_ends)
-  explanation.reasons
+  var walk = Walk {
+    deal: slot.deal,
+    occasion: slot.occasion,
+    dead_ends: replace(edit dead_ends, DeadEnds.new()),
+  }
+
+  party = Stop { path: [slot.party], is_stuck: true }
+  walk.add_causes(party)
+  var reasons = walk.restart()
+
+  // Nobody can stand in on a block that has the sheet of someone who's away. So a record that
+  // otherwise makes no difference may be all that keeps that block from releasing the page.
+  if slot.has_sheet_from_someone_away(returned) {
+    walk.add_every_obstacle(party)
+    reasons.append(with_new_cures(walk.reasons, reasons, slot, returned, given_up))
+  }
+
+  dead_ends = take walk.dead_ends
+  reasons
 }
 
-// Explains the last company on the path, and then the companies below it that could make a
-// difference.
-fn Explanation.add_company(
-  edit self,
-  deal: Deal,
-  occasion: Occasion,
-  path: [Id],
-  is_stuck: Bool,
-  edit dead_ends: DeadEnds,
-) {
-  proved require is_coherent(deal) and dead_ends.are_true(deal, occasion)
-  proved require ends_in_a_company(path, is_stuck, deal, occasion)
-  proved require every reason in @reasons { reason.is_true(deal, occasion) }
-  claim dead_ends.are_true(deal, occasion)
-  claim every reason in @reasons { reason.is_true(deal, occasion) }
-  claim if (is_stuck and (old @companies_seen).is_empty()) or not (old @reasons).is_empty() {
-    not @reasons.is_empty()
-  }
+// Picks the obstacles with a cure that would let the page keep a signed block, unless one of the
+// causes or an earlier pick names that cure.
+fn with_new_cures(
+  obstacles: [Reason],
+  causes: [Reason],
+  slot: Slot,
+  returned: Returns,
+  given_up: GivenUp,
+) -> List<Reason> {
+  claim every reason in result { obstacles.has(reason) }
 
-  id = path[path.size - 1]
-  if not @companies_seen.add(id) { return }
-  company = deal.companies[id]
-  if company.signers.is_empty() { @reasons.push(:no_signers(id)) }
-
-  var stuck = List<Id>(), able = List<Id>()
-  for authority in company.signers {
-    invariant every signer in stuck { ends_in_a_company(path + [signer], true, deal, occasion) }
-    invariant every signer in able { is_trail(path + [signer], deal) }
-
-    found = find_obstacle(deal, occasion, path, is_stuck, authority, edit dead_ends)
-    if found is some(obstacle) { @reasons.push(:record(id, authority, obstacle)) }
-    match found {
-      some(:stuck) => stuck.push(authority.signer)
-      none | some(:needs_second | :not_alone) => able.push_unique(authority.signer)
-      some(:refused(_) | :loops | :away) => {}
+  var named = causes.flat_map(reason => reason.cures(slot.deal)), picked = List<Reason>()
+  for reason in obstacles {
+    cures = reason.cures(slot.deal)
+    if cures.any(cure => not named.has(cure) and slot.would_keep_block(cure, returned, given_up)) {
+      picked.push(reason)
+      named.extend(cures)
     }
   }
 
-  for signer in stuck {
-    @add_company(deal, occasion, path + [signer], is_stuck: true, edit dead_ends)
+  picked
+}
+
+// Goes down the records from a party that's held up, and visits each company once.
+type Walk {
+  deal: read Deal,
+  occasion: read Occasion,
+  dead_ends: DeadEnds,
+  reasons: List<Reason> = [],
+  companies_seen: Set<Id> = Set(),
+}
+  claim is_coherent(@deal) and @dead_ends.are_true(@deal, @occasion)
+  claim every reason in @reasons { reason.is_true(@deal, @occasion) }
+
+// A company that a walk has reached, which is the last on the path from the party. It's stuck if it
+// has no way to sign.
+data Stop { path: List<Id>, is_stuck: Bool }
+
+fn Stop.company(self) -> read Id { @path[@path.size - 1] }
+
+fn Stop.below(self, signer: Id, is_stuck: Bool) -> Stop {
+  Stop { path: @path + [signer], is_stuck }
+}
+
+spec fn Walk.ends_in_a_company(self, path: [Id], is_stuck: Bool) -> Bool {
+  is_trail(path, @deal)
+    and path.last() is some(id)
+    and @deal.companies.has(id)
+    and (not is_stuck or cannot_sign(id, @deal, @occasion))
+}
+
+// The signers whose records cover the occasion: the companies that have no way to sign, and the
+// people and companies that have one.
+data Signers { stuck: List<Id> = [], able: List<Id> = [] }
+
+// Returns the reasons so far, and forgets them and the companies that it has seen.
+fn Walk.restart(edit self) -> List<Reason> {
+  @companies_seen.clear()
+  replace(edit @reasons, [])
+}
+
+// The walk for every hold. It adds the obstacles in this company's records, and in those of its
+// stuck signers. It only goes on to signers who can sign if two of them need the same person.
+fn Walk.add_causes(edit self, stop: Stop) {
+  proved require @ends_in_a_company(stop.path, stop.is_stuck)
+  claim if (stop.is_stuck and (old @companies_seen).is_empty()) or not (old @reasons).is_empty() {
+    not @reasons.is_empty()
   }
+
+  signers = @add_records(stop)
+  for signer in signers.stuck { @add_causes(stop.below(signer, is_stuck: true)) }
 
   // If two signers can each sign and their company still can't, they need the same person. Then
   // whatever keeps other people from stepping in for them is in the way too, however far down.
-  if is_stuck and able.size < 2 and not @is_thorough { return }
-  for signer in able {
-    if deal.companies.has(signer) {
-      @add_company(deal, occasion, path + [signer], is_stuck: false, edit dead_ends)
-    } else if find_absence(deal, occasion, signer, @is_thorough) is some(reason) {
+  if stop.is_stuck and signers.able.size < 2 { return }
+  for signer in signers.able {
+    if @deal.companies.has(signer) {
+      @add_causes(stop.below(signer, is_stuck: false))
+    } else if @own_absence(signer) is some(reason) {
       @reasons.push_unique(reason)
     }
   }
 }
 
-// Finds an absence that may be in the way, although this person's line can be signed.
-fn find_absence(deal: Deal, occasion: Occasion, id: Id, is_thorough: Bool) -> Reason? {
-  claim if result is some(reason) { reason.is_true(deal, occasion) }
+// The walk for a page that may have a signed block. It adds the obstacles in every company that its
+// signers lead to, and each absence of a signer or an attorney, whether or not they matter.
+fn Walk.add_every_obstacle(edit self, stop: Stop) {
+  proved require @ends_in_a_company(stop.path, stop.is_stuck)
 
-  person = deal.people[id]
-  attorney = try person.attorney_id()
-  if not is_available(person, occasion.date) { return :signed_for(id, attorney) }
-  if is_thorough and not is_available(deal.people[attorney], occasion.date) {
-    return :attorney_away(id, attorney)
+  signers = @add_records(stop)
+  for signer in signers.stuck { @add_every_obstacle(stop.below(signer, is_stuck: true)) }
+  for signer in signers.able {
+    if @deal.companies.has(signer) {
+      @add_every_obstacle(stop.below(signer, is_stuck: false))
+    } else if (@own_absence(signer) else @attorney_absence(signer)) is some(reason) {
+      @reasons.push_unique(reason)
+    }
+  }
+}
+
+// Adds the obstacle in each of the company's own records, and returns the signers that a walk could
+// go on to. For a company that has been seen already, it adds nothing and returns nobody.
+fn Walk.add_records(edit self, stop: Stop) -> Signers {
+  proved require @ends_in_a_company(stop.path, stop.is_stuck)
+  claim if (stop.is_stuck and (old @companies_seen).is_empty()) or not (old @reasons).is_empty() {
+    not @reasons.is_empty()
   }
 
-  none
+  claim every signer in result.stuck { @ends_in_a_company(stop.path + [signer], true) }
+  claim every signer in result.able { is_trail(stop.path + [signer], @deal) }
+
+  id = stop.company()
+  var signers = Signers {}
+  if not @companies_seen.add(id) { return signers }
+  company = @deal.companies[id]
+  if company.signers.is_empty() { @reasons.push(:no_signers(id)) }
+  for authority in company.signers {
+    invariant every signer in signers.stuck { @ends_in_a_company(stop.path + [signer], true) }
+    invariant every signer in signers.able { is_trail(stop.path + [signer], @deal) }
+
+    found = @find_obstacle(stop, authority)
+    if found is some(obstacle) { @reasons.push(:record(id, authority, obstacle)) }
+    match found {
+      some(:stuck) => signers.stuck.push(authority.signer)
+      none | some(:needs_second | :not_alone) => signers.able.push_unique(authority.signer)
+      some(:refused(_) | :loops | :away) => {}
+    }
+  }
+
+  signers
 }
 
-spec fn ends_in_a_company(path: [Id], is_stuck: Bool, deal: Deal, occasion: Occasion) -> Bool {
-  is_trail(path, deal)
-    and path.last() is some(id)
-    and deal.companies.has(id)
-    and (not is_stuck or cannot_sign(id, deal, occasion))
-}
-
-// `authority` is a record of the last company on the path. Returns none if it's enough by itself.
-fn find_obstacle(
-  deal: Deal,
-  occasion: Occasion,
-  path: [Id],
-  is_stuck: Bool,
-  authority: Authority,
-  edit dead_ends: DeadEnds,
-) -> Obstacle? {
-  proved require is_coherent(deal) and dead_ends.are_true(deal, occasion)
-  proved require ends_in_a_company(path, is_stuck, deal, occasion)
-  proved require deal.companies[path[path.size - 1]].signers.has(authority)
-  claim dead_ends.are_true(deal, occasion)
-  claim if is_stuck { result is not none }
+// `authority` is one of the company's records. Returns none if it's enough by itself.
+fn Walk.find_obstacle(edit self, stop: Stop, authority: Authority) -> Obstacle? {
+  proved require @ends_in_a_company(stop.path, stop.is_stuck)
+  proved require @deal.companies[stop.company()].signers.has(authority)
+  claim if stop.is_stuck { result is not none }
   claim if result is some(obstacle) {
-    obstacle.is_true(path[path.size - 1], authority, deal, occasion)
+    obstacle.is_true(stop.company(), authority, @deal, @occasion)
   }
 
-  id = path[path.size - 1]
+  id = stop.company()
   signer = authority.signer
-  if refusal(authority, occasion) is some(refused) { return :refused(refused) }
-  chain = find_chain(deal, occasion, signer, edit dead_ends) else {
-    proof only_absence_stops_a_person(signer, deal, occasion)
-    return if path.has(signer) { :loops } else if deal.people.has(signer) { :away } else { :stuck }
+  if refusal(authority, @occasion) is some(refused) { return :refused(refused) }
+  chain = find_chain(@deal, @occasion, signer, edit @dead_ends) else {
+    proof only_absence_stops_a_person(signer, @deal, @occasion)
+    return if stop.path.has(signer) {
+      :loops
+    } else if @deal.people.has(signer) {
+      :away
+    } else {
+      :stuck
+    }
   }
 
-  if is_stuck {
-    proof never_through_a_hold(chain, signer, id, deal, occasion)
-    prove not is_sound(:alone(id, Frozen.of(Link { authority, chain })), id, deal, occasion)
+  if stop.is_stuck {
+    proof never_through_a_hold(chain, signer, id, @deal, @occasion)
+    prove not is_sound(:alone(id, Frozen.of(Link { authority, chain })), id, @deal, @occasion)
     return :needs_second
   }
 
-  if needs_second_signature(deal.companies[id], authority, occasion) { :not_alone } else { none }
+  if needs_second_signature(@deal.companies[id], authority, @occasion) { :not_alone } else { none }
+}
+
+// The person is away, and their attorney signs for them.
+fn Walk.own_absence(self, id: Id) -> Reason? {
+  claim if result is some(reason) { reason.is_true(@deal, @occasion) }
+
+  person = @deal.people[id]
+  attorney = try person.attorney_id()
+  if is_available(person, @occasion.date) { none } else { :signed_for(id, attorney) }
+}
+
+// The person's attorney is away.
+fn Walk.attorney_absence(self, id: Id) -> Reason? {
+  claim if result is some(reason) { reason.is_true(@deal, @occasion) }
+
+  attorney = try @deal.people[id].attorney_id()
+  if is_available(@deal.people[attorney], @occasion.date) {
+    none
+  } else {
+    :attorney_away(id, attorney)
+  }
 }
 
 proof fn only_absence_stops_a_person(id: Id, deal: Deal, occasion: Occasion) {
