@@ -73,6 +73,8 @@ pub Amount is Json {
   fn put_to(self, edit out: json.Out, _: format.Levels) { out.put_units(@units, 2) }
 
   fn get_from<I: format.Reader of json.In>(edit input: I, _: format.Levels) -> Amount? {
+    // Reading the amount as cents loses its trailing zeros, and reading its text uses it up. So the
+    // text is read from a copy, which leaves the amount there for `units` to read and check.
     written = try input.own(reader => {
       var ahead = copy reader
       json.get<json.RawJson>(edit ahead)
@@ -126,13 +128,14 @@ pub spec fn Document.is_resolved(self, deal: Deal) -> Bool {
   deal.kinds.has(@kind) and every entry in @parties { is_known(entry.party, deal) }
 }
 
-// Every id in the deal refers to something, and to one thing only.
-pub spec fn is_coherent(deal: Deal) -> Bool {
-  is_unambiguous(deal)
-    and (every id, person in deal.people { person.is_resolved(id, deal) })
+pub spec fn is_resolved(deal: Deal) -> Bool {
+  (every id, person in deal.people { person.is_resolved(id, deal) })
     and (every _, company in deal.companies { company.is_resolved(deal) })
     and every _, document in deal.documents { document.is_resolved(deal) }
 }
+
+// Every id in the deal refers to something, and to one thing only.
+pub spec fn is_coherent(deal: Deal) -> Bool { is_resolved(deal) and is_unambiguous(deal) }
 
 // The name of a person or a company.
 pub fn Deal.name_of(self, id: Id) -> Str {

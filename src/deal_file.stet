@@ -3,7 +3,7 @@ import json
 import scan
 import ./deal {
   Company, Deal, Document, Id, Period, Person, Scope, everything, is_coherent, is_known,
-  is_known_scope, is_unambiguous,
+  is_known_scope, is_resolved, is_unambiguous,
 }
 import ./namesakes { namesake_mistakes }
 
@@ -51,11 +51,7 @@ pub fn parse(text: Str) -> Deal {
     fail Mistakes { lines: [describe_json_error(text, e)] }
   }
 
-  lines = id_mistakes(parsed)
-    + namesake_mistakes(parsed)
-    + person_mistakes(parsed)
-    + company_mistakes(parsed)
-    + document_mistakes(parsed)
+  lines = ambiguity_mistakes(parsed) + namesake_mistakes(parsed) + record_mistakes(parsed)
   if not lines.is_empty() { fail Mistakes { lines } }
   parsed
 }
@@ -70,7 +66,7 @@ fn describe_json_error(text: Str, e: json.Error) -> Text {
 }
 
 // Finds the ids that could mean two things.
-fn id_mistakes(deal: Deal) -> List<Text> {
+fn ambiguity_mistakes(deal: Deal) -> List<Text> {
   claim result.is_empty() == is_unambiguous(deal)
 
   var mistakes = List<Text>()
@@ -89,101 +85,84 @@ fn id_mistakes(deal: Deal) -> List<Text> {
   mistakes
 }
 
-fn person_mistakes(deal: Deal) -> List<Text> {
-  claim result.is_empty() == every id, person in deal.people {
-    person.is_resolved(id, deal) and has_forward_absences(person)
-  }
+// Finds the ids that refer to nothing, and the periods that end before they begin.
+fn record_mistakes(deal: Deal) -> List<Text> {
+  claim result.is_empty() == (is_resolved(deal) and has_forward_periods(deal))
 
   var mistakes = List<Text>()
-  for id, person in deal.people { check_person(deal, id, person, edit mistakes) }
+  for id, person in deal.people { mistakes += person_mistakes(deal, id, person) }
+  for id, company in deal.companies { mistakes += company_mistakes(deal, id, company) }
+  for id, document in deal.documents { mistakes += document_mistakes(deal, id, document) }
   mistakes
 }
 
-fn company_mistakes(deal: Deal) -> List<Text> {
-  claim result.is_empty() == every _, company in deal.companies {
-    company.is_resolved(deal) and has_forward_terms(company)
-  }
+fn person_mistakes(deal: Deal, id: Id, person: Person) -> List<Text> {
+  claim result.is_empty() == (person.is_resolved(id, deal) and has_forward_absences(person))
 
   var mistakes = List<Text>()
-  for id, company in deal.companies {
-    check_company(deal, company, "companies.{id}", edit mistakes)
-  }
-
-  mistakes
-}
-
-fn document_mistakes(deal: Deal) -> List<Text> {
-  claim result.is_empty() == every _, document in deal.documents { document.is_resolved(deal) }
-
-  var mistakes = List<Text>()
-  for id, document in deal.documents {
-    check_document(deal, document, "documents.{id}", edit mistakes)
-  }
-
-  mistakes
-}
-
-fn check_person(deal: Deal, id: Id, person: Person, edit mistakes: List<Text>) {
-  claim mistakes.is_empty()
-    == ((old mistakes).is_empty() and person.is_resolved(id, deal) and has_forward_absences(person))
-
   for at, period in person.away {
-    check_period(period, "people.{id}.away[{at}]", edit mistakes)
+    mistakes += period_mistakes(period, "people.{id}.away[{at}]")
   }
 
-  attorney = person.attorney else return
+  attorney = person.attorney else return mistakes
   if not (attorney is some(other) and other != id and deal.people.has(other)) {
     mistakes.push("people.{id}.attorney: must be another person's id")
   }
+
+  mistakes
 }
 
-fn check_document(deal: Deal, document: Document, place: Str, edit mistakes: List<Text>) {
-  claim mistakes.is_empty() == ((old mistakes).is_empty() and document.is_resolved(deal))
+fn company_mistakes(deal: Deal, id: Id, company: Company) -> List<Text> {
+  claim result.is_empty() == (company.is_resolved(deal) and has_forward_terms(company))
 
-  if not deal.kinds.has(document.kind) {
-    mistakes.push("{place}.kind: \"{document.kind}\" isn't listed in kinds")
-  }
-
-  for at, entry in document.parties {
-    check_known(deal, entry.party, "{place}.parties[{at}].party", edit mistakes)
-  }
-}
-
-fn check_company(deal: Deal, company: Company, place: Str, edit mistakes: List<Text>) {
-  claim mistakes.is_empty()
-    == ((old mistakes).is_empty() and company.is_resolved(deal) and has_forward_terms(company))
-
+  var mistakes = List<Text>()
   for at, authority in company.signers {
-    check_known(deal, authority.signer, "{place}.signers[{at}].signer", edit mistakes)
-    check_scope(deal, authority.may_sign, "{place}.signers[{at}].may_sign", edit mistakes)
-    check_period(authority.term, "{place}.signers[{at}].term", edit mistakes)
+    place = "companies.{id}.signers[{at}]"
+    mistakes += unknown_id_mistakes(deal, authority.signer, "{place}.signer")
+    mistakes += scope_mistakes(deal, authority.may_sign, "{place}.may_sign")
+    mistakes += period_mistakes(authority.term, "{place}.term")
   }
 
   for at, rule in company.two_signatures {
-    check_scope(deal, rule.scope, "{place}.two_signatures[{at}].for", edit mistakes)
+    mistakes += scope_mistakes(deal, rule.scope, "companies.{id}.two_signatures[{at}].for")
   }
+
+  mistakes
 }
 
-fn check_known(deal: Deal, id: Id, place: Str, edit mistakes: List<Text>) {
-  claim mistakes.is_empty() == ((old mistakes).is_empty() and is_known(id, deal))
+fn document_mistakes(deal: Deal, id: Id, document: Document) -> List<Text> {
+  claim result.is_empty() == document.is_resolved(deal)
 
-  if not deal.people.has(id) and not deal.companies.has(id) {
-    mistakes.push("{place}: no person or company has the id \"{id}\"")
+  var mistakes = List<Text>()
+  if not deal.kinds.has(document.kind) {
+    mistakes.push("documents.{id}.kind: \"{document.kind}\" isn't listed in kinds")
   }
+
+  for at, entry in document.parties {
+    mistakes += unknown_id_mistakes(deal, entry.party, "documents.{id}.parties[{at}].party")
+  }
+
+  mistakes
 }
 
-fn check_scope(deal: Deal, scope: Scope, place: Str, edit mistakes: List<Text>) {
-  claim mistakes.is_empty() == ((old mistakes).is_empty() and is_known_scope(scope, deal))
+fn unknown_id_mistakes(deal: Deal, id: Id, place: Str) -> List<Text> {
+  claim result.is_empty() == is_known(id, deal)
 
-  for word in scope {
-    if word != everything and not deal.kinds.has(word) and not deal.documents.has(word) {
-      mistakes.push("{place}: \"{word}\" isn't a kind, a document or \"{everything}\"")
-    }
-  }
+  if deal.people.has(id) or deal.companies.has(id) { return [] }
+  ["{place}: no person or company has the id \"{id}\""]
 }
 
-fn check_period(period: Period, place: Str, edit mistakes: List<Text>) {
-  if period.from is some(first) and period.until is some(last) and last < first {
-    mistakes.push("{place}: ends before it begins")
-  }
+fn scope_mistakes(deal: Deal, scope: Scope, place: Str) -> List<Text> {
+  claim result.is_empty() == is_known_scope(scope, deal)
+
+  scope
+    .filter(
+      word => word != everything and not deal.kinds.has(word) and not deal.documents.has(word)
+    )
+    .map(word => "{place}: \"{word}\" isn't a kind, a document or \"{everything}\"")
+}
+
+fn period_mistakes(period: Period, place: Str) -> List<Text> {
+  is_backward = period.from is some(first) and period.until is some(last) and last < first
+  if is_backward { ["{place}: ends before it begins"] } else { [] }
 }
