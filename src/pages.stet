@@ -50,16 +50,28 @@ pub spec fn is_right(page: Page, deal: Deal) -> Bool {
     and (every role: Phrase {
       page.roles.has(role) == has_role(document.parties, page.party, role)
     })
-    and is_right_status(page, deal, Occasion {
-      document_id: page.document,
-      document,
-      date: deal.signing_date,
-    })
+    and is_right_status(page, deal)
 }
 
-spec fn is_right_status(page: Page, deal: Deal, occasion: Occasion) -> Bool {
+// The code builds its own, so that a slip there, such as a wrong date, can't change the claims too.
+spec fn occasion_for(id: Id, deal: Deal) -> Occasion {
+  require deal.documents.has(id)
+
+  Occasion { document_id: id, document: deal.documents[id], date: deal.signing_date }
+}
+
+// The page is ready, and today's records allow its block.
+pub spec fn has_allowed_block(page: Page, deal: Deal) -> Bool {
+  page.status is :ready(chain)
+    and deal.documents.has(page.document)
+    and is_allowed(chain, page.party, deal, occasion_for(page.document, deal))
+}
+
+spec fn is_right_status(page: Page, deal: Deal) -> Bool {
+  if not deal.documents.has(page.document) { return false }
+  occasion = occasion_for(page.document, deal)
   match page.status {
-    :ready(chain) => is_allowed(chain, page.party, deal, occasion)
+    :ready(chain) => has_allowed_block(page, deal)
       and (every hand in hands(chain) { page.back.has(hand) or is_at_hand(hand, deal, occasion) })
       // Only a block with a sheet back can have an attorney for someone who isn't away.
       and (is_sound(chain, page.party, deal, occasion) or not page.back.is_empty())
@@ -76,9 +88,7 @@ pub proof fn nobody_signs_twice(page: Page, deal: Deal) {
   }
 
   if page.status is :ready(chain) {
-    document = deal.documents[page.document]
-    occasion = Occasion { document_id: page.document, document, date: deal.signing_date }
-    each_line_has_its_own_person(chain, page.party, deal, occasion)
+    each_line_has_its_own_person(chain, page.party, deal, occasion_for(page.document, deal))
   }
 }
 
@@ -104,6 +114,11 @@ spec fn is_not_given_up(page: Page, deal: Deal) -> Bool {
   not (word_page(deal, page) is some(wording) and page.given_up.has(wording.reference))
 }
 
+// All that's claimed of any one page. A new rule for a page belongs here, and is proved in `fill`.
+pub spec fn follows_the_rules(page: Page, deal: Deal, returned: Returns) -> Bool {
+  is_right(page, deal) and matches_the_list(page, deal, returned) and is_not_given_up(page, deal)
+}
+
 // Returns the pages in the order of the documents, and then of their parties.
 pub fn all_pages(
   deal: Deal,
@@ -111,19 +126,17 @@ pub fn all_pages(
   step_limit: Size = max_steps,
 ) -> List<Page> {
   proved require is_coherent(deal)
-  claim every page in result { is_right(page, deal) }
+  claim every page in result { follows_the_rules(page, deal, returned) }
   claim every id, document in deal.documents {
     every entry in document.parties { page_count(result, id, entry.party) == 1 }
   }
 
-  claim every page in result { matches_the_list(page, deal, returned) }
-  claim every page in result { is_not_given_up(page, deal) }
-
   var pages = List<Page>()
   for id, _ in deal.documents {
-    invariant every page in pages { is_right(page, deal) and not _rest.has(page.document) }
-    invariant every page in pages { matches_the_list(page, deal, returned) }
-    invariant every page in pages { is_not_given_up(page, deal) }
+    invariant every page in pages {
+      follows_the_rules(page, deal, returned) and not _rest.has(page.document)
+    }
+
     invariant every done, document in deal.documents {
       _rest.has(done)
         or every entry in document.parties { page_count(pages, done, entry.party) == 1 }
@@ -138,9 +151,10 @@ pub fn all_pages(
 fn document_pages(deal: Deal, id: Id, returned: Returns, step_limit: Size) -> List<Page> {
   require deal.documents.has(id)
   proved require is_coherent(deal)
-  claim every page in result { page.document == id and is_right(page, deal) }
-  claim every page in result { matches_the_list(page, deal, returned) }
-  claim every page in result { is_not_given_up(page, deal) }
+  claim every page in result {
+    page.document == id and follows_the_rules(page, deal, returned)
+  }
+
   claim every entry in deal.documents[id].parties { page_count(result, id, entry.party) == 1 }
 
   document = deal.documents[id]
@@ -151,11 +165,9 @@ fn document_pages(deal: Deal, id: Id, returned: Returns, step_limit: Size) -> Li
     // The prover can find these itself, but only by a long search.
     invariant dead_ends.are_true(deal, occasion)
     invariant every page in pages {
-      page.document == id and is_right(page, deal) and not _rest.has(page.party)
+      page.document == id and follows_the_rules(page, deal, returned) and not _rest.has(page.party)
     }
 
-    invariant every page in pages { matches_the_list(page, deal, returned) }
-    invariant every page in pages { is_not_given_up(page, deal) }
     invariant every done, _ in by_party { _rest.has(done) or page_count(pages, id, done) == 1 }
 
     pages.push(fill(Slot { deal, occasion, party, roles, step_limit }, returned, edit dead_ends))
@@ -166,12 +178,13 @@ fn document_pages(deal: Deal, id: Id, returned: Returns, step_limit: Size) -> Li
 
 fn fill(slot: Slot, returned: Returns, edit dead_ends: DeadEnds) -> Page {
   proved require is_coherent(slot.deal) and slot.is_in_the_deal()
+  proved require identical(slot.occasion, occasion_for(slot.occasion.document_id, slot.deal))
   proved require dead_ends.are_true(slot.deal, slot.occasion)
   claim dead_ends.are_true(slot.deal, slot.occasion)
   claim result.document == slot.occasion.document_id
     and result.party == slot.party
     and result.roles == slot.roles
-  claim is_right_status(result, slot.deal, slot.occasion)
+  claim is_right_status(result, slot.deal)
   claim matches_the_list(result, slot.deal, returned)
   claim is_not_given_up(result, slot.deal)
 

@@ -1,8 +1,7 @@
 // How far the signing has come: what's complete, what's awaited, and which returns are of no use.
-import ./authority { Occasion }
-import ./chain { hands, is_allowed }
+import ./chain { hands }
 import ./deal { Deal, Id, is_coherent }
-import ./pages { Page, all_pages, is_back, matches_the_list }
+import ./pages { Page, all_pages, has_allowed_block, is_back, matches_the_list }
 import ./returns { Line, Returns, page_prefix }
 import ./wording { word_page }
 
@@ -18,16 +17,6 @@ pub type Mismatch = no_such_page | held_up | another_draft | given_up | not_its_
 spec fn has_every_sheet(page: Page, deal: Deal, returned: Returns) -> Bool {
   page.status is :ready(chain)
     and every person in hands(chain) { is_back(person, page, deal, returned) }
-}
-
-spec fn has_allowed_block(page: Page, deal: Deal) -> Bool {
-  page.status is :ready(chain)
-    and deal.documents.get(page.document) is some(document)
-    and is_allowed(chain, page.party, deal, Occasion {
-      document_id: page.document,
-      document,
-      date: deal.signing_date,
-    })
 }
 
 spec fn is_exactly_complete(complete: Set<Id>, deal: Deal, pages: [Page]) -> Bool {
