@@ -1,8 +1,9 @@
 // How far the signing has come: what's complete, what's awaited, and which returns are of no use.
 import ./chain { hands }
 import ./deal { Deal, Id, is_coherent }
+import ./page_prefix
 import ./pages { Page, all_pages, has_allowed_block, is_back, matches_the_list }
-import ./returns { Line, Returns, page_prefix }
+import ./returns { Line, Returns }
 import ./wording { word_page }
 
 pub data Progress {
@@ -64,10 +65,13 @@ fn complete_documents(deal: Deal, pages: [Page]) -> Set<Id> {
 
 fn uncounted_lines(deal: Deal, pages: [Page], returned: Returns) -> List<(Line, Mismatch)> {
   // A page that's held up has no wording.
-  wordings = Map.of(pages, page => ("{page.document}/{page.party}/", word_page(deal, page)))
+  wordings = Map.of(pages, page => {
+    (page_prefix.of_page(page.document, page.party), word_page(deal, page))
+  })
+
   given_up = Set.of(pages.flat_map(page => page.given_up))
   returned.lines.filter_map(line => {
-    entry = wordings.get(page_prefix(line.reference)) else return (line, :no_such_page)
+    entry = wordings.get(page_prefix.of_reference(line.reference)) else return (line, :no_such_page)
     wording = entry else return (line, :held_up)
     if wording.reference != line.reference {
       return (line, if given_up.has(line.reference) { :given_up } else { :another_draft })

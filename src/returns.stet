@@ -1,4 +1,5 @@
 // The list of signed sheets that have come back.
+import ./page_prefix
 
 // One sheet, as it was listed. Its words needn't refer to anything in the deal.
 pub data Line { number: Size, reference: Text, signer: Text }
@@ -6,7 +7,7 @@ pub data Line { number: Size, reference: Text, signer: Text }
 pub type Returns {
   pub readonly lines: List<Line> = [],
   signers: Map<Text, Set<Text>> = Map(),      // By reference.
-  references: Map<Text, List<Text>> = Map(),  // By the `document/party/` that they begin with.
+  references: Map<Text, List<Text>> = Map(),  // By their pages' prefixes.
 }
   claim every reference: Text {
     every signer: Text {
@@ -61,7 +62,7 @@ fn hides_a_line(comment: Str) -> Bool {
 
 fn Returns.add(edit self, take line: Line) {
   @signers.get_or_insert(line.reference, Set()).add(line.signer)
-  @references.get_or_insert(page_prefix(line.reference), []).push(line.reference)
+  @references.get_or_insert(page_prefix.of_reference(line.reference), []).push(line.reference)
   @lines.push(line)
 }
 
@@ -80,13 +81,6 @@ pub fn Returns.signers_of(self, reference: Str) -> List<Text> {
 pub fn Returns.latest_references(self, document: Str, party: Str) -> List<Text> {
   claim if @lines.is_empty() { result.is_empty() }
 
-  in_order = @references.get("{document}/{party}/") else return []
+  in_order = @references.get(page_prefix.of_page(document, party)) else return []
   Set.of(in_order.reversed()).keys()
-}
-
-// Returns the `document/party/` that begins a reference, or "" if it has fewer than two slashes.
-pub fn page_prefix(reference: Str) -> Str {
-  (document, some(rest)) = reference.cut('/') else return ""
-  (party, some(_)) = rest.cut('/') else return ""
-  reference[..document.size + party.size + 2]
 }

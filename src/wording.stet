@@ -3,6 +3,7 @@ import codec
 import sha256
 import ./chain { Chain, Link, hands }
 import ./deal { Deal, Id, Phrase }
+import ./page_prefix
 import ./pages { Page }
 
 pub data Wording {
@@ -124,7 +125,7 @@ pub fn word_block(deal: Deal, document: Id, party: Id, roles: [Phrase], chain: C
 
   lines = signature_lines(deal, party, chain, [])
   footer = "[Signature Page to {deal.documents[document].title}]"
-  reference = "{document}/{party}/{fingerprint(deal, heading, lines, footer)}"
+  reference = page_prefix.of_page(document, party) + fingerprint(deal, heading, lines, footer)
   Wording { heading: with_commas(heading), lines, footer, reference }
 }
 
@@ -171,6 +172,9 @@ fn lines_through(
 
 // This changes with any word on the page, so a page from an earlier draft doesn't match the
 // checklist.
+//
+// The recipe can never change, since references are on signed paper and a different hash would stop
+// all of those sheets from counting. That goes for the words that are hashed too, down to a comma.
 fn fingerprint(deal: Deal, heading: [Text], lines: [SignatureLine], footer: Str) -> Text {
   signed = lines.map(line => "{line.person}\n{line.words.join("\n")}")
   words = "{deal.name}\n{footer}\n{heading.join("\n")}\n\n{signed.join("\n\n")}"
