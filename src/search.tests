@@ -152,38 +152,11 @@ test "an attorney can't give both of two signatures" {
     .starts_with("a > (b > bob + cy")
 }
 
-// A slow model for a tangled deal, which lists every group of people that could sign for `id`.
-fn possible_groups(deal: Deal, id: Id, above: [Id]) -> List<List<Id>> {
-  if above.has(id) or id == "zoe" { return [] }
-  company = deal.companies.get(id) else return [[id]]
-  records = company.signers.filter(record => {
-    record.may_sign == ["everything"] and record.up_to is none and record.term.until is none
-  })
-
-  options = records.map(record => possible_groups(deal, record.signer, above + [id]))
-  var groups = List<List<Id>>()
-  for i, record in records {
-    for group in options[i] {
-      if company.two_signatures.is_empty() and not record.jointly { groups.push_unique(group) }
-      for j in 0..i {
-        if records[j].signer == record.signer { continue }
-        for other in options[j] {
-          if not other.any(person => group.has(person)) {
-            groups.push_unique((other + group).sorted())
-          }
-        }
-      }
-    }
-  }
-
-  groups
-}
-
 test "a party is held up only if a search of every possibility finds no way to sign" (seed: u64) {
   deal = tangled_deal(seed)
   var dead_ends = DeadEnds.new()
   for party in company_ids {
-    groups = possible_groups(deal, party, [])
+    groups = Model { deal, document: "note" }.ways(party).map(way => way.people)
     match find_chain(deal, note(), party, edit dead_ends) {
       some(found) => expect groups.has(found.people().sorted())
       none => expect groups.is_empty()
