@@ -4,7 +4,7 @@ import ./model { Model, Returned, model_pages, name_and_description }
 import ./pages { all_pages }
 import ./samples {
   add_attorneys, as_returns, company_ids, company_with, crowded_deal, deal_with, deal_with_attorney,
-  director, march, note, run_by, tangled_deal, two_of, varied_deals,
+  director, march, note, run_by, tangled_deal, two_of, varied_deal, varied_deals,
 }
 
 fn why_held(party: Id, companies: [(Id, Company)], occasion: Occasion = note()) -> Text {
@@ -264,7 +264,7 @@ test "a hold names any absence or record that alone stands in its way" (seed: u6
   expect_each_cure_is_named(crowded)
   add_attorneys(edit crowded, edit rng)
   expect_each_cure_is_named(crowded)
-  expect_each_cure_is_named(varied_deals(seed, 1)[0])
+  expect_each_cure_is_named(varied_deal(seed))
 }
 
 test "a hold names what alone keeps a signed block from standing" {

@@ -1,11 +1,11 @@
 import random
 import ./chain { Link }
 import ./deal { Authority, Company, Period, Person }
-import ./model { Model, model_pages }
-import ./pages { all_pages }
+import ./model { Model, Returned, model_pages }
+import ./pages { Page, all_pages }
 import ./samples {
   as_returns, company_with, deal_with, deal_with_attorney, director, draw_returns, march, run_by,
-  two_of, varied_deals,
+  two_of, varied_deal, varied_deals,
 }
 import ./wording { word_page }
 
@@ -159,33 +159,33 @@ test "no list can make a person and their own attorney count as two signers" {
   expect signers_in(deal, "{reference} xan\n{reference} cy") == "held"
 }
 
+// Expects the pages to have the blocks that the model gives them for this list, and the same sheets
+// back.
+fn expect_as_modeled(pages: [Page], deal: Deal, back: [Returned]) {
+  for at, expected in model_pages(deal, back) {
+    expect (word_page(deal, pages[at])?.reference else "") == expected.reference
+    expect pages[at].back == expected.lines
+      .map(line => line.person)
+      .filter(person => back.has((expected.reference, person)))
+  }
+}
+
 test "each page has the block that a search of every possibility gives it" (seed: u64) {
   for deal in varied_deals(seed, 3) {
     back = draw_returns(deal, seed)
-    pages = all_pages(deal, as_returns(back))
-    for at, expected in model_pages(deal, back) {
-      expect (word_page(deal, pages[at])?.reference else "") == expected.reference
-      expect pages[at].back == expected.lines
-        .map(line => line.person)
-        .filter(person => back.has((expected.reference, person)))
-    }
+    expect_as_modeled(all_pages(deal, as_returns(back)), deal, back)
   }
 }
 
 test "wherever the search gives up, a page is as if those lines weren't listed" (seed: u64) {
   var rng = random.new(seed)
-  deal = varied_deals(seed, 1)[0]
+  deal = varied_deal(seed)
   back = draw_returns(deal, seed)
   pages = all_pages(deal, as_returns(back), step_limit: rng.below(1000))
   given_up = pages.flat_map(page => page.given_up)
   rest = back.filter(((reference, _)) => not given_up.has(reference))
   expect model_pages(deal).all(preferred => not given_up.has(preferred.reference))
-  for at, expected in model_pages(deal, rest) {
-    expect (word_page(deal, pages[at])?.reference else "") == expected.reference
-    expect pages[at].back == expected.lines
-      .map(line => line.person)
-      .filter(person => rest.has((expected.reference, person)))
-  }
+  expect_as_modeled(pages, deal, rest)
 }
 
 test "with no work allowed, only the preferred block's sheets count" {
@@ -218,7 +218,7 @@ test "each reference has the whole limit to itself" {
 }
 
 test "once the awaited sheets come back, nobody is asked for any more" (seed: u64) {
-  deal = varied_deals(seed, 1)[0]
+  deal = varied_deal(seed)
   var back = draw_returns(deal, seed)
   before = all_pages(deal, as_returns(back))
   for page in before {
@@ -234,7 +234,7 @@ test "once the awaited sheets come back, nobody is asked for any more" (seed: u6
 }
 
 test "a signed page stays signed, whoever goes away or is preferred" (seed: u64) {
-  var deal = copy varied_deals(seed, 1)[0]
+  var deal = varied_deal(seed)
   back = as_returns(draw_returns(deal, seed))
   before = all_pages(deal, back)
   for _, edit person in deal.people { person.away = [Period {}] }

@@ -2,14 +2,14 @@ import ./model { in_words, model_pages }
 import ./pages { all_pages }
 import ./progress { track }
 import ./returns
-import ./samples { as_returns, deal_with, draw_returns, run_by, varied_deals }
+import ./samples { as_returns, deal_with, draw_returns, run_by, varied_deal }
 
 fn filled_lines(text: Str) -> List<Text> {
   text.lines().filter(line => not line.is_empty()).map(line => Text(line))
 }
 
 test "the overview names the signers that the model does" (seed: u64) {
-  deal = varied_deals(seed, 1)[0]
+  deal = varied_deal(seed)
   pages = model_pages(deal)
   var expected: List<Text> = ["Project Elm, to be signed on 2027-03-15"]
   for page in pages {
@@ -29,7 +29,7 @@ test "the overview names the signers that the model does" (seed: u64) {
 }
 
 test "the pages read as the model says" (seed: u64) {
-  deal = varied_deals(seed, 1)[0]
+  deal = varied_deal(seed)
   printed = signature_pages(deal, all_pages(deal))
   texts = printed.split_text("=".repeat(72)).list()
   expect texts.size == 30
@@ -79,7 +79,7 @@ test "a deal with no documents has just a first and a last line" {
 }
 
 test "the status reads as the model says" (seed: u64) {
-  deal = varied_deals(seed, 1)[0]
+  deal = varied_deal(seed)
   back = draw_returns(deal, seed)
   pages = model_pages(deal, back)
   var expected: List<Text> = ["Project Elm, to be signed on 2027-03-15"], complete = 0

@@ -4,8 +4,7 @@ import ./packets { collate }
 import ./pages { all_pages }
 import ./returns { Returns }
 import ./samples {
-  as_returns, company_ids, deal_with, draw_returns, note, run_by, tangled_deal, two_of,
-  varied_deals,
+  as_returns, company_ids, deal_with, draw_returns, note, run_by, tangled_deal, two_of, varied_deal,
 }
 import ./wording { word_page }
 
@@ -93,7 +92,7 @@ fn table_rows(html: Str) -> List<List<Text>> {
 }
 
 test "each packet reads as the model says, and marks only its signer's lines" (seed: u64) {
-  deal = varied_deals(seed, 1)[0]
+  deal = varied_deal(seed)
   back = each([], draw_returns(deal, seed))
   files = files_for(deal, as_returns(back))
   expected = model_pages(deal, back)
@@ -133,7 +132,7 @@ test "each packet reads as the model says, and marks only its signer's lines" (s
 }
 
 test "the checklist reads as the model says" (seed: u64) {
-  deal = varied_deals(seed, 1)[0]
+  deal = varied_deal(seed)
   back = each([], draw_returns(deal, seed))
   pages = all_pages(deal, as_returns(back))
   expected = model_pages(deal, back)

@@ -102,7 +102,7 @@ const person_ids: List<Id> = ["ann", "bob", "cy", "dee", "zoe"]
 // A tangled deal with three documents, in which every kind of rule covers some and not others.
 // Each record has its own title, and all the companies and people are parties to each document.
 // Half of these deals have attorneys.
-fn varied_deal(edit rng: random.Rng) -> Deal {
+fn draw_deal(edit rng: random.Rng) -> Deal {
   var companies = List<(Id, Company)>()
   for id in company_ids { companies.push((id, draw_company(id, edit rng))) }
 
@@ -191,10 +191,15 @@ fn draw_period(edit rng: random.Rng) -> Period {
   }
 }
 
+pub fn varied_deal(seed: u64) -> Deal {
+  var rng = random.new(seed)
+  draw_deal(edit rng)
+}
+
 // Returns enough varied deals that one run of a test meets the rarer tangles.
 pub fn varied_deals(seed: u64, count: Size = 10) -> List<Deal> {
   var rng = random.new(seed), deals = List<Deal>()
-  for _ in 0..count { deals.push(varied_deal(edit rng)) }
+  for _ in 0..count { deals.push(draw_deal(edit rng)) }
   deals
 }
 

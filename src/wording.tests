@@ -1,6 +1,6 @@
 import ./deal { Company }
 import ./pages { all_pages }
-import ./samples { deal_with, run_by, two_of, varied_deals }
+import ./samples { deal_with, run_by, two_of, varied_deal }
 
 fn first_page(deal: Deal) -> Wording {
   word_page(deal, all_pages(deal)[0]) else panic("the page is held up")
@@ -57,7 +57,7 @@ test "a reference changes with its own page's words, and not with other records"
 }
 
 test "whatever is renamed, a page keeps its reference just if it keeps all its words" (seed: u64) {
-  deal = varied_deals(seed, 1)[0]
+  deal = varied_deal(seed)
   var redrafts = List<Deal>()
   for id, _ in deal.people {
     var redraft = copy deal
