@@ -3,11 +3,11 @@
 # many blocks. Each run has to end within ten seconds.
 set -eu
 
-# Writes a deal with this title, number of documents and pattern for the companies that need two
-# signatures. Each line of the input is a company and its signers, and the first is the only party.
-# An id that begins with p is a person's.
+# Prints a deal whose documents have this title, by the settings of `expect_stale`. Each line of the
+# file `companies` is a company and its signers, and the first is the only party. An id that begins
+# with p is a person's.
 deal() {
-  awk -v title="$1" -v documents="$2" -v needs_two="$3" '
+  awk -v title="$1" -v documents="$documents" -v needs_two="$needs_two" '
   NR == 1 { party = $1 }
   {
     signers = ""
@@ -28,16 +28,26 @@ deal() {
   }' companies
 }
 
-# Lists the sheets that are awaited, changes the titles, and expects this many lines to be left
-# uncounted for this reason. The other arguments are as for `deal`.
+every_company=.
+no_company='^$'
+given_up='too many ways to check'
+another_draft='another draft'
+
+# Lists sheets that are awaited, changes the titles, and expects each line to be left uncounted. It
+# takes four settings as NAME=VALUE, in any order:
+#   documents  how many the deal has
+#   needs_two  a pattern for the ids of the companies that need two signatures
+#   sheets     how many to list
+#   reason     a pattern for what `status` has to say of each
 expect_stale() {
-  deal Loan "$1" "$2" > before.json
-  deal "Amended Loan" "$1" "$2" > after.json
-  "$PROGRAM" status before.json | grep '^  ' | head -n "$3" > back.txt
+  local "$@"
+  deal Loan > before.json
+  deal "Amended Loan" > after.json
+  "$PROGRAM" status before.json | grep '^  ' | head -n "$sheets" > back.txt
   code=0
   timeout 10 "$PROGRAM" status after.json --returned back.txt > status || code=$?
-  [ "$code" = 1 ] && [ "$(grep -c "(\($4\))\$" status)" = "$3" ] || {
-    echo "expected $3 lines of '$4', but it exited with $code: $(cat companies status)"
+  [ "$code" = 1 ] && [ "$(grep -c "(\($reason\))\$" status)" = "$sheets" ] || {
+    echo "expected $sheets lines of '$reason', but it exited with $code: $(cat companies status)"
     exit 1
   }
 }
@@ -55,19 +65,19 @@ boards() {
   printf 'c1 c2 c3\nc2 c4 c5\nc3 c6 c7\n'
   for company in c4 c5 c6 c7; do echo "$company $(directors 9)"; done
 } > companies
-expect_stale 1 . 8 'too many ways to check'
+expect_stale documents=1 needs_two="$every_company" sheets=8 reason="$given_up"
 
 { echo 'c t1 t2'; boards 4 12; } > companies
-expect_stale 10 . 40 'too many ways to check'
+expect_stale documents=10 needs_two="$every_company" sheets=40 reason="$given_up"
 
 # When a signer has gone away too, the hold asks of each record whether it's in a signed block's way.
 { printf 'c p0 m\nm t1 t2\n'; boards 4 12; } > companies
-expect_stale 3 . 15 'too many ways to check'
+expect_stale documents=3 needs_two="$every_company" sheets=15 reason="$given_up"
 sed 's/"Person p0"/&, "away": [{}]/' after.json > away.json
 [ "$(timeout 10 "$PROGRAM" status away.json --returned back.txt | grep -c '(held up)$')" = 15 ]
 
 boards 7 3 > companies
-expect_stale 1 none 1 'too many ways to check'
+expect_stale documents=1 needs_two="$no_company" sheets=1 reason="$given_up"
 
 # Draws a group of up to eight companies, which share up to twelve directors and may sign for each
 # other. It has its own generator, so that every awk draws the same groups.
@@ -88,7 +98,8 @@ group() {
 
 for seed in $(seq 20); do
   group "$seed" > companies
-  expect_stale 1 "t[1-$((seed % 3 + 1))]" 2 'another draft\|too many ways to check'
+  expect_stale documents=1 needs_two="t[1-$((seed % 3 + 1))]" sheets=2 \
+    reason="$another_draft\|$given_up"
 done
 
 # Lists this many layers of two companies that both sign through the next two, over two directors.
@@ -100,11 +111,11 @@ layers() {
   printf 'a%s p1 p2\nb%s p1 p2\n' "$1" "$1"
 }
 
-# The search doesn't give up on the deals that README.md gives times for.
-for sheets in 1 2; do
+# The search doesn't give up on the deals that README.md says it finishes.
+for count in 1 2; do
   layers 6 > companies
-  expect_stale 1 '^c$' "$sheets" 'another draft'
+  expect_stale documents=1 needs_two='^c$' sheets="$count" reason="$another_draft"
 
   echo "c $(directors 50)" > companies
-  expect_stale 1 . "$sheets" 'another draft'
+  expect_stale documents=1 needs_two="$every_company" sheets="$count" reason="$another_draft"
 done
