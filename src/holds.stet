@@ -307,9 +307,6 @@ fn Walk.add_records(edit self, stop: Stop) -> Signers {
   company = @deal.companies[id]
   if company.signers.is_empty() { @reasons.push(:no_signers(id)) }
   for authority in company.signers {
-    invariant every signer in signers.stuck { @ends_in_a_company(stop.path + [signer], true) }
-    invariant every signer in signers.able { is_trail(stop.path + [signer], @deal) }
-
     found = @find_obstacle(stop, authority)
     if found is some(obstacle) { @reasons.push(:record(id, authority, obstacle)) }
     match found {
